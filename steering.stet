@@ -1,10 +1,119 @@
-// Steers holdings toward target shares.
+// Directs additions and withdrawals so that holdings approach their target shares.
 
 pub module
 
+import ./adjustments
+import ./positions
 import ./targets
 
+pub type Holding = positions.Holding
 pub type Units = targets.Units
-pub type BasisPoints = targets.BasisPoints
 pub type Tolerance = targets.Tolerance
+pub type BasisPoints = targets.BasisPoints
 pub type Band = targets.Band
+
+pub data Plan {
+  // What to add to each holding, in the order that they were given. A withdrawal's are negative.
+  adjustments: List<Int>,
+  // Where each holding ends up.
+  outcomes: List<Outcome>,
+}
+
+pub data Outcome {
+  units: Units,
+  // The whole units by which it's over its target. This is negative if it's under.
+  drift: Int,
+  band: Band,
+}
+
+pub fn Outcome.is_within_band(self) -> Bool { @band.has(@units) }
+
+pub fn Plan.is_within_bands(self) -> Bool { @outcomes.all(outcome => outcome.is_within_band()) }
+
+pub type Problem =
+  | no_weight
+  | all_locked
+  // This holds the most that could be withdrawn.
+  | not_enough(Units)
+  | too_large
+
+Problem is Shown {
+  fn text(self) -> Text {
+    match self {
+      :no_weight => "no holding has a weight, so there are no targets"
+      :all_locked => "nothing can be added, since every holding is locked"
+      :not_enough(available) => "the unlocked holdings only have {available} to withdraw"
+      :too_large => "the units or the weights add up to more than {Int.max_value()}"
+    }
+  }
+}
+
+// Plans how to add the amount to the holdings, or to withdraw it if it's negative.
+pub fn plan(holdings: [Holding], amount: Int) -> Plan fails Problem {
+  claim succeeds == can_plan(holdings, amount)
+  claim if succeeds {
+    result.adjustments.size == holdings.size and result.outcomes.size == holdings.size
+  }
+
+  claim if succeeds { result.adjustments.sum() == amount }
+  claim if succeeds {
+    every change in result.adjustments {
+      if amount > 0 { change >= 0 } else { change <= 0 }
+    }
+  }
+
+  claim if succeeds {
+    every i, holding in holdings {
+      holding.units + result.adjustments[i] >= 0
+        and if holding.is_locked { result.adjustments[i] == 0 }
+    }
+  }
+
+  total_weight = Units.of(holdings.sum(holding => i128(holding.weight))) else fail :too_large
+  if total_weight == 0 { fail :no_weight }
+  total = total_after(holdings, amount)
+
+  start = holdings.map(holding => positions.locate(holding, total, total_weight))
+  adjusted = if amount > 0 {
+    adjustments.add(start, total)
+  } else {
+    adjustments.withdraw(start, total)
+  }
+
+  Plan {
+    adjustments: changes(holdings, adjusted),
+    outcomes: List.filled_by(start.size, i => Outcome {
+      units: adjusted[i],
+      drift: start[i].target.drift(adjusted[i]),
+      band: start[i].band,
+    }),
+  }
+}
+
+// Returns what the holdings will add up to, or fails if they can't take or supply the amount.
+fn total_after(holdings: [Holding], amount: Int) -> Units fails Problem {
+  total = Units.of(holdings.sum(holding => i128(holding.units))) else fail :too_large
+  available = holdings.sum(holding => if holding.is_locked { 0 } else { holding.units })
+  if amount < -available { fail :not_enough(available) }
+  if amount > 0 and holdings.all(holding => holding.is_locked) { fail :all_locked }
+  total.checked_add(amount) else fail :too_large
+}
+
+fn changes(holdings: [Holding], after: [Units]) -> List<Int> {
+  require after.size == holdings.size
+  claim result.size == holdings.size
+  claim every i, holding in holdings { result[i] == after[i] - holding.units }
+  claim result.sum() == after.sum() - holdings.sum(holding => holding.units)
+
+  List.filled_by(holdings.size, i => after[i] - holdings[i].units)
+}
+
+// The claims above are written in terms of these definitions.
+
+pub spec fn can_plan(holdings: [Holding], amount: Int) -> Bool {
+  unlocked = holdings.filter(holding => not holding.is_locked)
+  0 < holdings.sum(holding => holding.weight) <= Int.max_value()
+    and holdings.sum(holding => holding.units) + max(amount, 0) <= Int.max_value()
+    and unlocked.sum(holding => holding.units) + amount >= 0
+    and (amount <= 0 or unlocked.size > 0)
+}

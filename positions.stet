@@ -1,0 +1,39 @@
+// Sets each holding beside its target and its band.
+
+import ./leveling { Slot }
+import ./targets { Band, Share, Target, Tolerance, Units }
+
+// Only the ratios between weights matter, so 3 and 2 are the same as 60 and 40.
+pub data Holding {
+  units: Units,
+  weight: Units,
+  tolerance: Tolerance,
+  // A locked holding never changes, but still counts toward the total.
+  is_locked: Bool = false,
+}
+
+pub data Position { units: Units, target: Target, band: Band, has_weight: Bool, is_locked: Bool }
+
+pub fn locate(holding: Holding, total: Units, total_weight: Units) -> Position {
+  require holding.weight <= total_weight and total_weight > 0
+
+  share = Share { total, weight: holding.weight, total_weight }
+  Position {
+    units: holding.units,
+    target: share.target(),
+    band: share.band(holding.tolerance),
+    has_weight: holding.weight > 0,
+    is_locked: holding.is_locked,
+  }
+}
+
+// Lets the holding end anywhere from least to most, unless it's locked.
+pub fn Position.slot(self, least: Units, most: Units) -> Slot {
+  require least <= most
+
+  if @is_locked {
+    Slot { least: @units, most: @units, target: @target }
+  } else {
+    Slot { least, most, target: @target }
+  }
+}

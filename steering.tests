@@ -1,0 +1,75 @@
+fn holding(units: Units, weight: Units, tolerance: Units = 0) -> Holding {
+  Holding { units, weight, tolerance: :units(tolerance) }
+}
+
+fn locked(units: Units, weight: Units) -> Holding {
+  Holding { ..holding(units, weight), is_locked: true }
+}
+
+test "an addition fills the most underweight holdings first" {
+  holdings = [holding(10, 1), holding(40, 1), holding(100, 1)]
+  expect plan(holdings, 20).adjustments == [20, 0, 0]
+  expect plan(holdings, 50).adjustments == [40, 10, 0]
+  expect plan(holdings, 180).adjustments == [100, 70, 10]
+}
+
+test "a withdrawal drains the most overweight holdings first" {
+  holdings = [holding(10, 1), holding(40, 1), holding(100, 1)]
+  expect plan(holdings, -20).adjustments == [0, 0, -20]
+  expect plan(holdings, -80).adjustments == [0, -10, -70]
+  expect plan(holdings, -150).adjustments == [-10, -40, -100]
+}
+
+test "targets are shares of the total after the change" {
+  expect plan([holding(0, 60), holding(0, 30), holding(0, 10)], 1000).adjustments == [600, 300, 100]
+  expect plan([holding(60, 3), holding(40, 2)], -50).adjustments == [-30, -20]
+}
+
+test "of two equal holdings, the earlier ends with the odd unit" {
+  expect plan([holding(5, 1), holding(5, 1)], 1).adjustments == [1, 0]
+  expect plan([holding(5, 1), holding(5, 1)], -1).adjustments == [0, -1]
+}
+
+test "the plan gives the drift that remains" {
+  result = plan([holding(10, 1, 30), holding(70, 1, 30)], 20)
+  band = Band { low: 20, high: 80 }
+  expect result.outcomes
+    == [Outcome { units: 30, drift: -20, band }, Outcome { units: 70, drift: 20, band }]
+
+  expect result.is_within_bands()
+}
+
+test "a locked holding is passed over" {
+  expect plan([locked(0, 1), holding(40, 1), holding(50, 1)], 30).adjustments == [0, 20, 10]
+  expect plan([locked(90, 1), holding(40, 1), holding(50, 1)], -30).adjustments == [0, -10, -20]
+}
+
+test "nothing is pushed out of its band while another holding has room" {
+  expect plan([locked(0, 1), holding(0, 1, 2), holding(0, 1, 50)], 90).adjustments == [0, 32, 58]
+  expect plan([locked(50, 1), holding(50, 1, 2), holding(50, 1, 50)], -60).adjustments
+    == [0, -22, -38]
+}
+
+test "a holding with no weight only takes an overflow if no other can" {
+  expect plan([locked(0, 1), holding(0, 1), holding(0, 0)], 100).adjustments == [0, 100, 0]
+  expect plan([locked(0, 1), holding(0, 0), holding(0, 0)], 100).adjustments == [0, 50, 50]
+}
+
+test "what can't be done is refused" {
+  expect plan([], 0) fails :no_weight
+  expect plan([holding(5, 0)], 1) fails :no_weight
+  expect plan([locked(5, 1)], 1) fails :all_locked
+  expect plan([locked(5, 1)], -1) fails :not_enough(0)
+  expect plan([locked(5, 1), holding(7, 1)], each(-8, Int.min_value())) fails :not_enough(7)
+  expect plan([locked(5, 1)], 0).adjustments == [0]
+  expect "{Problem.not_enough(7)}" == "the unlocked holdings only have 7 to withdraw"
+}
+
+test "totals may be as large as an Int, and no larger" {
+  most = Int.max_value()
+  expect plan([holding(0, most - 1), holding(0, 1)], most).adjustments == [most - 1, 1]
+  expect plan([holding(most - 1, 1), holding(1, most - 1)], -most).adjustments == [1 - most, -1]
+  expect plan([holding(most, 1)], 1) fails :too_large
+  expect plan([holding(most, 1), holding(1, 1)], -1) fails :too_large
+  expect plan([holding(1, most), holding(1, 1)], 0) fails :too_large
+}
