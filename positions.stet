@@ -14,17 +14,31 @@ pub data Holding {
 
 pub data Position { units: Units, target: Target, band: Band, has_weight: Bool, is_locked: Bool }
 
-pub fn locate(holding: Holding, total: Units, total_weight: Units) -> Position {
-  require holding.weight <= total_weight and total_weight > 0
-
-  share = Share { total, weight: holding.weight, total_weight }
-  Position {
-    units: holding.units,
-    target: share.target(),
-    band: share.band(holding.tolerance),
-    has_weight: holding.weight > 0,
-    is_locked: holding.is_locked,
+pub fn locate(holdings: [Holding], total: Units, total_weight: Units) -> List<Position> {
+  proved require total_weight == holdings.sum(holding => holding.weight) and total_weight > 0
+  claim result.size == holdings.size
+  claim every i, holding in holdings {
+    result[i].units == holding.units and result[i].is_locked == holding.is_locked
   }
+
+  holdings.map(holding => {
+    share = Share { total, weight: holding.weight, total_weight }
+    Position {
+      units: holding.units,
+      target: share.target(),
+      band: share.band(holding.tolerance),
+      has_weight: holding.weight > 0,
+      is_locked: holding.is_locked,
+    }
+  })
+}
+
+pub fn with_units(positions: [Position], units: [Units]) -> List<Position> {
+  require units.size == positions.size
+  claim result.size == positions.size and result.sum(position => position.units) == units.sum()
+  claim every i, position in positions { result[i] == Position { ..position, units: units[i] } }
+
+  List.filled_by(positions.size, i => Position { ..positions[i], units: units[i] })
 }
 
 // Lets the holding end anywhere from least to most, unless it's locked.

@@ -1,21 +1,27 @@
-// Directs additions and withdrawals so that holdings approach their target shares.
+// Directs additions and withdrawals so that holdings approach their target shares, and proposes
+// transfers only when a holding is still outside its tolerance band.
 
 pub module
 
 import ./adjustments
-import ./positions
+import ./positions { Position }
+import ./rebalancing
 import ./targets
+import ./transfers { received, sent }
 
 pub type Holding = positions.Holding
 pub type Units = targets.Units
 pub type Tolerance = targets.Tolerance
 pub type BasisPoints = targets.BasisPoints
 pub type Band = targets.Band
+pub type Transfer = transfers.Transfer
 
 pub data Plan {
   // What to add to each holding, in the order that they were given. A withdrawal's are negative.
   adjustments: List<Int>,
-  // Where each holding ends up.
+  // What to move once the adjustments have been made, in any order.
+  transfers: List<Transfer>,
+  // Where each holding ends up, after both.
   outcomes: List<Outcome>,
 }
 
@@ -28,6 +34,7 @@ pub data Outcome {
 
 pub fn Outcome.is_within_band(self) -> Bool { @band.has(@units) }
 
+// This can only be false if a holding is locked.
 pub fn Plan.is_within_bands(self) -> Bool { @outcomes.all(outcome => outcome.is_within_band()) }
 
 pub type Problem =
@@ -50,7 +57,9 @@ Problem is Shown {
 
 // Plans how to add the amount to the holdings, or to withdraw it if it's negative.
 pub fn plan(holdings: [Holding], amount: Int) -> Plan fails Problem {
-  claim succeeds == can_plan(holdings, amount)
+  claim succeeds
+    == (0 < holdings.sum(holding => holding.weight) <= Int.max_value()
+      and can_change(holdings, amount))
   claim if succeeds {
     result.adjustments.size == holdings.size and result.outcomes.size == holdings.size
   }
@@ -69,29 +78,67 @@ pub fn plan(holdings: [Holding], amount: Int) -> Plan fails Problem {
     }
   }
 
+  // The transfers lead from there to the outcomes, and never overdraw a holding or touch a lock.
+  claim if succeeds {
+    result.outcomes.sum(outcome => outcome.units) == holdings.sum(holding => holding.units) + amount
+  }
+
+  claim if succeeds {
+    every transfer in result.transfers {
+      transfer.units > 0 and transfer.from < holdings.size and transfer.to < holdings.size
+    }
+  }
+
+  claim if succeeds {
+    every i, holding in holdings {
+      change = result.outcomes[i].units - (holding.units + result.adjustments[i])
+      sent(result.transfers, i) == max(-change, 0)
+        and received(result.transfers, i) == max(change, 0)
+        and if holding.is_locked { change == 0 }
+    }
+  }
+
+  claim if succeeds
+      and (every i, holding in holdings {
+        result.outcomes[i].band.has(holding.units + result.adjustments[i])
+      }) {
+    result.transfers.is_empty()
+  }
+
   total_weight = Units.of(holdings.sum(holding => i128(holding.weight))) else fail :too_large
   if total_weight == 0 { fail :no_weight }
   total = total_after(holdings, amount)
 
-  start = holdings.map(holding => positions.locate(holding, total, total_weight))
+  start = positions.locate(holdings, total, total_weight)
   adjusted = if amount > 0 {
     adjustments.add(start, total)
   } else {
     adjustments.withdraw(start, total)
   }
 
+  midway = positions.with_units(start, adjusted)
+  final = rebalancing.rebalance(midway, total)
+  prove if (every i in 0..start.size { start[i].band.has(adjusted[i]) }) { adjusted == final } by {
+    prove midway.all(position => position.band.has(position.units))
+  }
+
   Plan {
     adjustments: changes(holdings, adjusted),
-    outcomes: List.filled_by(start.size, i => Outcome {
-      units: adjusted[i],
-      drift: start[i].target.drift(adjusted[i]),
-      band: start[i].band,
-    }),
+    transfers: transfers.between(adjusted, final),
+    outcomes: outcomes(start, final),
   }
 }
 
 // Returns what the holdings will add up to, or fails if they can't take or supply the amount.
 fn total_after(holdings: [Holding], amount: Int) -> Units fails Problem {
+  claim succeeds == can_change(holdings, amount)
+  claim if succeeds { result == holdings.sum(holding => holding.units) + amount }
+  claim if succeeds {
+    result >= holdings.sum(holding => if holding.is_locked { holding.units } else { 0 })
+  }
+
+  claim if succeeds and amount > 0 { holdings.any(holding => not holding.is_locked) }
+
   total = Units.of(holdings.sum(holding => i128(holding.units))) else fail :too_large
   available = holdings.sum(holding => if holding.is_locked { 0 } else { holding.units })
   if amount < -available { fail :not_enough(available) }
@@ -108,12 +155,27 @@ fn changes(holdings: [Holding], after: [Units]) -> List<Int> {
   List.filled_by(holdings.size, i => after[i] - holdings[i].units)
 }
 
+fn outcomes(start: [Position], final: [Units]) -> List<Outcome> {
+  require final.size == start.size
+  claim result.size == start.size and result.sum(outcome => outcome.units) == final.sum()
+  claim every i, outcome in result {
+    outcome.units == final[i]
+      and outcome.band == start[i].band
+      and outcome.drift == start[i].target.drift(final[i])
+  }
+
+  List.filled_by(start.size, i => Outcome {
+    units: final[i],
+    drift: start[i].target.drift(final[i]),
+    band: start[i].band,
+  })
+}
+
 // The claims above are written in terms of these definitions.
 
-pub spec fn can_plan(holdings: [Holding], amount: Int) -> Bool {
+pub spec fn can_change(holdings: [Holding], amount: Int) -> Bool {
   unlocked = holdings.filter(holding => not holding.is_locked)
-  0 < holdings.sum(holding => holding.weight) <= Int.max_value()
-    and holdings.sum(holding => holding.units) + max(amount, 0) <= Int.max_value()
+  holdings.sum(holding => holding.units) + max(amount, 0) <= Int.max_value()
     and unlocked.sum(holding => holding.units) + amount >= 0
     and (amount <= 0 or unlocked.size > 0)
 }

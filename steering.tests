@@ -55,6 +55,57 @@ test "a holding with no weight only takes an overflow if no other can" {
   expect plan([locked(0, 1), holding(0, 0), holding(0, 0)], 100).adjustments == [0, 50, 50]
 }
 
+test "no transfer is proposed if the addition or withdrawal is enough" {
+  holdings = [holding(30, 1, 5), holding(70, 1, 5)]
+  expect plan(holdings, each(30, -30)).transfers.is_empty()
+  expect plan(holdings, each(29, -29)).transfers == [Transfer { from: 1, to: 0, units: 1 }]
+}
+
+test "transfers stop at the edge of the band" {
+  result = plan([holding(30, 1, 5), holding(70, 1, 5)], 0)
+  expect result.transfers == [Transfer { from: 1, to: 0, units: 15 }]
+  expect result.outcomes.map(outcome => outcome.drift) == [-5, 5]
+  expect result.is_within_bands()
+}
+
+test "the most overweight supply a holding that's under its band" {
+  result = plan([holding(70, 1, 20), holding(112, 1, 20), holding(118, 1, 20)], 0)
+  expect result.transfers
+    == [Transfer { from: 1, to: 0, units: 2 }, Transfer { from: 2, to: 0, units: 8 }]
+}
+
+test "the most underweight relieve a holding that's over its band" {
+  result = plan([holding(130, 1, 20), holding(88, 1, 20), holding(82, 1, 20)], 0)
+  expect result.transfers
+    == [Transfer { from: 0, to: 1, units: 2 }, Transfer { from: 0, to: 2, units: 8 }]
+}
+
+test "an odd unit isn't moved for the sake of rounding" {
+  expect plan([holding(33, 1), holding(33, 1), holding(34, 1)], 0).transfers.is_empty()
+}
+
+test "a holding with no weight is emptied" {
+  expect plan([holding(9, 0), holding(1, 1)], 0).transfers
+    == [Transfer { from: 0, to: 1, units: 9 }]
+}
+
+test "when a lock holds too much, the others give what they can spare" {
+  result = plan([locked(200, 1), holding(95, 1, 10), holding(5, 1, 10)], 0)
+  expect result.transfers == [Transfer { from: 1, to: 2, units: 5 }]
+  expect result.outcomes.map(outcome => outcome.is_within_band()) == [false, true, false]
+  expect not result.is_within_bands()
+}
+
+test "when a lock holds too little, the others take what they have room for" {
+  result = plan([locked(0, 1), holding(105, 1, 10), holding(195, 1, 10)], 0)
+  expect result.transfers == [Transfer { from: 2, to: 1, units: 5 }]
+  expect result.outcomes.map(outcome => outcome.drift) == [-100, 10, 90]
+}
+
+test "a lock that's outside its band doesn't set off transfers among the rest" {
+  expect plan([locked(80, 1), holding(101, 1, 20), holding(119, 1, 20)], 0).transfers.is_empty()
+}
+
 test "what can't be done is refused" {
   expect plan([], 0) fails :no_weight
   expect plan([holding(5, 0)], 1) fails :no_weight
@@ -69,6 +120,9 @@ test "totals may be as large as an Int, and no larger" {
   most = Int.max_value()
   expect plan([holding(0, most - 1), holding(0, 1)], most).adjustments == [most - 1, 1]
   expect plan([holding(most - 1, 1), holding(1, most - 1)], -most).adjustments == [1 - most, -1]
+  expect plan([holding(most, 0), holding(0, most)], 0).transfers
+    == [Transfer { from: 0, to: 1, units: most }]
+
   expect plan([holding(most, 1)], 1) fails :too_large
   expect plan([holding(most, 1), holding(1, 1)], -1) fails :too_large
   expect plan([holding(1, most), holding(1, 1)], 0) fails :too_large

@@ -67,6 +67,9 @@ pub fn Target.drift(self, units: Units) -> Int {
 
 pub fn Band.has(self, units: Int) -> Bool { @low <= units <= @high }
 
+// How many units a holding is outside the band, on either side.
+pub spec fn Band.overshoot(self, units: Int) -> Int { max(@low - units, 0) + max(units - @high, 0) }
+
 // Whether a holding of this many units is within its tolerance, or less than a unit off target.
 pub spec fn Share.tolerates(self, units: Int, tolerance: Tolerance) -> Bool {
   excess = units * @total_weight - @total * @weight

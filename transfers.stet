@@ -20,6 +20,7 @@ pub fn between(before: [Units], after: [Units]) -> List<Transfer> {
   }
 
   claim result.sum(transfer => transfer.units) == units_moved(before, after)
+  claim if before == after { result.is_empty() }
 
   var transfers = List<Transfer>(), current = copy before, from = 0, to = 0
   while from < current.size and to < current.size {
@@ -47,6 +48,7 @@ pub fn between(before: [Units], after: [Units]) -> List<Transfer> {
     }
 
     invariant transfers.sum(transfer => transfer.units) == units_moved(before, current)
+    invariant if before == after { transfers.is_empty() }
 
     if current[from] <= after[from] {
       from += 1

@@ -1,0 +1,63 @@
+// Decides where holdings should be after transfers.
+//
+// Each holding that's outside its band has to move to the nearer edge. That usually frees more
+// units than it needs, or fewer, and the difference is made up by the holdings that are furthest
+// from their targets. Nothing else moves.
+
+import ./leveling { Slot, share_out }
+import ./positions { Position }
+import ./targets { Units }
+
+// Returns each holding's units after the smallest move that brings them all within their bands, or
+// as near as the locks allow.
+pub fn rebalance(positions: [Position], total: Units) -> List<Units> {
+  proved require total == positions.sum(position => position.units)
+  claim result.size == positions.size and result.sum() == total
+  claim every i, position in positions {
+    if position.is_locked { result[i] == position.units }
+  }
+
+  claim every i, position in positions {
+    position.band.overshoot(result[i]) <= position.band.overshoot(position.units)
+  }
+
+  claim if positions.all(position => position.band.has(position.units)) {
+    every i, position in positions { result[i] == position.units }
+  }
+
+  supply = supply_of(positions, total)
+  share_out(positions.map(position => slot_for(position, supply)), total)
+}
+
+// How the units of the unlocked holdings compare with what their bands call for.
+type Supply =
+  // There aren't enough for every holding to reach its band.
+  | scarce
+  // Those under their bands need more than those over can give, so others have to give too.
+  | short
+  // Those over their bands give at least what those under need, and others take the rest.
+  | ample
+  // There are too many for every holding to come down to its band.
+  | overflowing
+
+fn supply_of(positions: [Position], total: Units) -> Supply {
+  proved require total == positions.sum(position => position.units)
+  claim positions.sum(position => slot_for(position, result).least) <= total
+  claim positions.sum(position => slot_for(position, result).most) >= total
+
+  if positions.sum(position => i128(slot_for(position, :short).least)) > total { return :scarce }
+  if positions.sum(position => i128(slot_for(position, :ample).least)) > total { return :short }
+  if positions.sum(position => i128(slot_for(position, :ample).most)) >= total { return :ample }
+  :overflowing
+}
+
+fn slot_for(position: Position, supply: Supply) -> Slot {
+  band = position.band
+  nearest = position.units.clamp(band.low, band.high)
+  match supply {
+    :scarce => position.slot(min(position.units, band.low), band.low)
+    :short => position.slot(band.low, nearest)
+    :ample => position.slot(nearest, band.high)
+    :overflowing => position.slot(band.high, max(position.units, band.high))
+  }
+}
