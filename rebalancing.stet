@@ -4,6 +4,8 @@
 // units than it needs, or fewer, and the difference is made up by the holdings that are furthest
 // from their targets. Nothing else moves.
 
+part proofs/rebalancing
+
 import ./leveling { Slot, share_out }
 import ./positions { Position }
 import ./targets { Units }
@@ -25,8 +27,19 @@ pub fn rebalance(positions: [Position], total: Units) -> List<Units> {
     every i, position in positions { result[i] == position.units }
   }
 
+  claim every other: List<Units> {
+    if is_arrangement(positions, other) { is_as_good(positions, result, other) }
+  }
+
   supply = supply_of(positions, total)
-  share_out(positions.map(position => slot_for(position, supply)), total)
+  after = share_out(positions.map(position => slot_for(position, supply)), total)
+  prove every other: List<Units> {
+    if is_arrangement(positions, other) { is_as_good(positions, after, other) }
+  } by {
+    slots_are_best(positions, supply, after, other)
+  }
+
+  after
 }
 
 // How the units of the unlocked holdings compare with what their bands call for.
@@ -60,4 +73,28 @@ fn slot_for(position: Position, supply: Supply) -> Slot {
     :ample => position.slot(nearest, band.high)
     :overflowing => position.slot(band.high, max(position.units, band.high))
   }
+}
+
+// Whether transfers could leave the holdings with these units.
+pub spec fn is_arrangement(positions: [Position], units: [Units]) -> Bool {
+  units.size == positions.size
+    and units.sum() == positions.sum(position => position.units)
+    and every i, position in positions {
+      if position.is_locked { units[i] == position.units }
+    }
+}
+
+// The other arrangement is no nearer to the bands, and if it's as near, it moves no fewer units.
+pub spec fn is_as_good(positions: [Position], units: [Units], other: [Units]) -> Bool {
+  overshoot(positions, units) < overshoot(positions, other)
+    or (overshoot(positions, units) == overshoot(positions, other)
+      and moved(positions, units) <= moved(positions, other))
+}
+
+pub spec fn overshoot(positions: [Position], units: [Units]) -> Int {
+  range_list(0, min(positions.size, units.size)).sum(i => positions[i].band.overshoot(units[i]))
+}
+
+pub spec fn moved(positions: [Position], units: [Units]) -> Int {
+  range_list(0, min(positions.size, units.size)).sum(i => max(positions[i].units - units[i], 0))
 }

@@ -3,6 +3,8 @@
 
 pub module
 
+part proofs/steering
+
 import ./adjustments
 import ./positions { Position }
 import ./rebalancing
@@ -105,6 +107,13 @@ pub fn plan(holdings: [Holding], amount: Int) -> Plan fails Problem {
     result.transfers.is_empty()
   }
 
+  // No other transfers end nearer to the bands, and none that end as near move fewer units.
+  claim if succeeds {
+    every other: List<Units> {
+      if is_reachable(holdings, amount, other) { result.is_as_good_as(holdings, other) }
+    }
+  }
+
   total_weight = Units.of(holdings.sum(holding => i128(holding.weight))) else fail :too_large
   if total_weight == 0 { fail :no_weight }
   total = total_after(holdings, amount)
@@ -122,11 +131,21 @@ pub fn plan(holdings: [Holding], amount: Int) -> Plan fails Problem {
     prove midway.all(position => position.band.has(position.units))
   }
 
-  Plan {
+  proposal = Plan {
     adjustments: changes(holdings, adjusted),
     transfers: transfers.between(adjusted, final),
     outcomes: outcomes(start, final),
   }
+
+  prove every other: List<Units> {
+    if is_reachable(holdings, amount, other) { proposal.is_as_good_as(holdings, other) }
+  } by {
+    prove rebalancing.is_arrangement(midway, other)
+    prove rebalancing.is_as_good(midway, final, other)
+    same_measures(holdings, proposal, midway, adjusted, final, other)
+  }
+
+  proposal
 }
 
 // Returns what the holdings will add up to, or fails if they can't take or supply the amount.
@@ -178,4 +197,24 @@ pub spec fn can_change(holdings: [Holding], amount: Int) -> Bool {
   holdings.sum(holding => holding.units) + max(amount, 0) <= Int.max_value()
     and unlocked.sum(holding => holding.units) + amount >= 0
     and (amount <= 0 or unlocked.size > 0)
+}
+
+// Whether some adjustments and transfers could leave the holdings with these units.
+pub spec fn is_reachable(holdings: [Holding], amount: Int, units: [Units]) -> Bool {
+  units.size == holdings.size
+    and units.sum() == holdings.sum(holding => holding.units) + amount
+    and every i, holding in holdings {
+      if holding.is_locked { units[i] == holding.units }
+    }
+}
+
+// Compares the plan's transfers with any that lead from its adjustments to the other units.
+pub spec fn Plan.is_as_good_as(self, holdings: [Holding], other: [Units]) -> Bool {
+  if not (holdings.size == other.size == @outcomes.size == @adjustments.size) { return false }
+  all = range_list(0, holdings.size)
+  overshoot = all.sum(i => @outcomes[i].band.overshoot(@outcomes[i].units))
+  other_overshoot = all.sum(i => @outcomes[i].band.overshoot(other[i]))
+  moved = @transfers.sum(transfer => transfer.units)
+  other_moved = all.sum(i => max(holdings[i].units + @adjustments[i] - other[i], 0))
+  overshoot < other_overshoot or (overshoot == other_overshoot and moved <= other_moved)
 }
