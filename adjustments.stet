@@ -13,14 +13,7 @@ pub fn add(positions: [Position], total: Units) -> List<Units> {
     if position.is_locked { result[i] == position.units } else { result[i] >= position.units }
   }
 
-  claim every i, filled in positions {
-    every j, other in positions {
-      if result[i] > filled.units and not other.is_locked and result[j] < other.band.high {
-        result[i] <= filled.band.high
-          and is_as_underweight(result[i] - 1, filled.target, result[j], other.target)
-      }
-    }
-  }
+  claim fills_in_order(positions, result)
 
   within_bands = positions.map(fill_to_band)
   if within_bands.sum(slot => i128(slot.most)) >= total { return share_out(within_bands, total) }
@@ -40,14 +33,7 @@ pub fn withdraw(positions: [Position], total: Units) -> List<Units> {
     if position.is_locked { result[i] == position.units } else { result[i] <= position.units }
   }
 
-  claim every i, drained in positions {
-    every j, other in positions {
-      if result[i] < drained.units and not other.is_locked and result[j] > other.band.low {
-        result[i] >= drained.band.low
-          and is_as_underweight(result[j] - 1, other.target, result[i], drained.target)
-      }
-    }
-  }
+  claim drains_in_order(positions, result)
 
   within_bands = positions.map(drain_to_band)
   if within_bands.sum(slot => i128(slot.least)) <= total { return share_out(within_bands, total) }
@@ -70,4 +56,29 @@ fn drain_to_band(position: Position) -> Slot {
 
 fn overdrain(position: Position) -> Slot {
   position.slot(0, min(position.units, position.band.low))
+}
+
+// While one holding has room in its band, no other is filled past its own, or out of turn.
+pub spec fn fills_in_order(positions: [Position], units: [Units]) -> Bool {
+  units.size == positions.size and every i, filled in positions {
+    every j, other in positions {
+      if units[i] > filled.units and not other.is_locked and units[j] < other.band.high {
+        units[i] <= filled.band.high
+          and is_as_underweight(units[i] - 1, filled.target, units[j], other.target)
+      }
+    }
+  }
+}
+
+// While one holding has units to spare in its band, no other is drained past its own, or out of
+// turn.
+pub spec fn drains_in_order(positions: [Position], units: [Units]) -> Bool {
+  units.size == positions.size and every i, drained in positions {
+    every j, other in positions {
+      if units[i] < drained.units and not other.is_locked and units[j] > other.band.low {
+        units[i] >= drained.band.low
+          and is_as_underweight(units[j] - 1, other.target, units[i], drained.target)
+      }
+    }
+  }
 }

@@ -1,7 +1,7 @@
 // Sets each holding beside its target and its band.
 
 import ./leveling { Slot }
-import ./targets { Band, Share, Target, Tolerance, Units }
+import ./targets { Band, Share, Target, Tolerance, Units, tolerates }
 
 // Only the ratios between weights matter, so 3 and 2 are the same as 60 and 40.
 pub data Holding {
@@ -19,6 +19,11 @@ pub fn locate(holdings: [Holding], total: Units, total_weight: Units) -> List<Po
   claim result.size == holdings.size
   claim every i, holding in holdings {
     result[i].units == holding.units and result[i].is_locked == holding.is_locked
+  }
+
+  claim every i, holding in holdings {
+    is_target(result[i].target, holding, total, total_weight)
+      and is_band(result[i].band, holding, total, total_weight)
   }
 
   holdings.map(holding => {
@@ -49,5 +54,18 @@ pub fn Position.slot(self, least: Units, most: Units) -> Slot {
     Slot { least: @units, most: @units, target: @target }
   } else {
     Slot { least, most, target: @target }
+  }
+}
+
+pub spec fn is_target(target: Target, holding: Holding, total: Int, total_weight: Int) -> Bool {
+  target.whole * total_weight + target.slivers == total * holding.weight
+    and target.slivers < total_weight
+}
+
+// Whether the band has just the units that the holding's tolerance allows, up to the total.
+pub spec fn is_band(band: Band, holding: Holding, total: Int, total_weight: Int) -> Bool {
+  band.high <= total and every units in 0..=total {
+    (band.low <= units <= band.high)
+      == tolerates(holding.tolerance, units, total, holding.weight, total_weight)
   }
 }

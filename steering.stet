@@ -6,6 +6,7 @@ pub module
 part proofs/steering
 
 import ./adjustments
+import ./leveling
 import ./positions { Position }
 import ./rebalancing
 import ./targets
@@ -114,6 +115,9 @@ pub fn plan(holdings: [Holding], amount: Int) -> Plan fails Problem {
     }
   }
 
+  claim if succeeds { result.reports_truly(holdings, amount) }
+  claim if succeeds { result.serves_furthest_first(holdings, amount) }
+
   total_weight = Units.of(holdings.sum(holding => i128(holding.weight))) else fail :too_large
   if total_weight == 0 { fail :no_weight }
   total = total_after(holdings, amount)
@@ -145,6 +149,8 @@ pub fn plan(holdings: [Holding], amount: Int) -> Plan fails Problem {
     same_measures(holdings, proposal, midway, adjusted, final, other)
   }
 
+  proof report_is_true(holdings, amount, proposal, start)
+  proof order_is_right(holdings, amount, proposal, start, adjusted)
   proposal
 }
 
@@ -217,4 +223,43 @@ pub spec fn Plan.is_as_good_as(self, holdings: [Holding], other: [Units]) -> Boo
   moved = @transfers.sum(transfer => transfer.units)
   other_moved = all.sum(i => max(holdings[i].units + @adjustments[i] - other[i], 0))
   overshoot < other_overshoot or (overshoot == other_overshoot and moved <= other_moved)
+}
+
+// How far these units are over the holding's target, multiplied by the total weight.
+pub spec fn excess(holdings: [Holding], amount: Int, holding: Holding, units: Int) -> Int {
+  total = holdings.sum(each => each.units) + amount
+  units * holdings.sum(each => each.weight) - total * holding.weight
+}
+
+// Whether each outcome's band and drift are those that the weights and tolerances give.
+pub spec fn Plan.reports_truly(self, holdings: [Holding], amount: Int) -> Bool {
+  total = holdings.sum(holding => holding.units) + amount
+  total_weight = holdings.sum(holding => holding.weight)
+  total_weight > 0 and @outcomes.size == holdings.size and every i, outcome in @outcomes {
+    positions.is_band(outcome.band, holdings[i], total, total_weight)
+      and outcome.drift == excess(holdings, amount, holdings[i], outcome.units) / total_weight
+  }
+}
+
+// While an unlocked holding j has room in its band, no addition takes a holding i past its own, or
+// gives it a unit when it's less underweight than j. A withdrawal is the mirror image.
+pub spec fn Plan.serves_furthest_first(self, holdings: [Holding], amount: Int) -> Bool {
+  holdings.size == @outcomes.size == @adjustments.size and every i, served in holdings {
+    every j, other in holdings {
+      units = served.units + @adjustments[i]
+      other_units = other.units + @adjustments[j]
+      other_excess = excess(holdings, amount, other, other_units)
+      if other.is_locked {
+        true
+      } else if @adjustments[i] > 0 and other_units < @outcomes[j].band.high {
+        units <= @outcomes[i].band.high
+          and excess(holdings, amount, served, units - 1) <= other_excess
+      } else if @adjustments[i] < 0 and other_units > @outcomes[j].band.low {
+        units >= @outcomes[i].band.low
+          and excess(holdings, amount, served, units + 1) >= other_excess
+      } else {
+        true
+      }
+    }
+  }
 }

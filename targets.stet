@@ -30,7 +30,9 @@ pub fn Share.target(self) -> Target {
 
 pub fn Share.band(self, tolerance: Tolerance) -> Band {
   claim result.high <= @total
-  claim every units in 0..=@total { result.has(units) == @tolerates(units, tolerance) }
+  claim every units in 0..=@total {
+    result.has(units) == tolerates(tolerance, units, @total, @weight, @total_weight)
+  }
 
   // Units can't be split, so a holding that's less than one from its target is always in its band.
   // Otherwise a narrow band could have no whole number in it.
@@ -71,12 +73,18 @@ pub fn Band.has(self, units: Int) -> Bool { @low <= units <= @high }
 pub spec fn Band.overshoot(self, units: Int) -> Int { max(@low - units, 0) + max(units - @high, 0) }
 
 // Whether a holding of this many units is within its tolerance, or less than a unit off target.
-pub spec fn Share.tolerates(self, units: Int, tolerance: Tolerance) -> Bool {
-  excess = units * @total_weight - @total * @weight
+pub spec fn tolerates(
+  tolerance: Tolerance,
+  units: Int,
+  total: Int,
+  weight: Int,
+  total_weight: Int,
+) -> Bool {
+  excess = units * total_weight - total * weight
   distance = max(excess, -excess)
-  distance < @total_weight or match tolerance {
-    :units(allowed) => distance <= allowed * @total_weight
-    :of_total(points) => distance * 10_000 <= points * @total * @total_weight
-    :of_target(points) => distance * 10_000 <= points * @total * @weight
+  distance < total_weight or match tolerance {
+    :units(allowed) => distance <= allowed * total_weight
+    :of_total(points) => distance * 10_000 <= points * total * total_weight
+    :of_target(points) => distance * 10_000 <= points * total * weight
   }
 }
