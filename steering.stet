@@ -60,6 +60,8 @@ Problem is Shown {
 
 // Plans how to add the amount to the holdings, or to withdraw it if it's negative.
 pub fn plan(holdings: [Holding], amount: Int) -> Plan fails Problem {
+  claim never panics
+  claim terminates
   claim succeeds
     == (0 < holdings.sum(holding => holding.weight) <= Int.max_value()
       and can_change(holdings, amount))

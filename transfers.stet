@@ -24,6 +24,7 @@ pub fn between(before: [Units], after: [Units]) -> List<Transfer> {
 
   var transfers = List<Transfer>(), current = copy before, from = 0, to = 0
   while from < current.size and to < current.size {
+    decreases 2 * before.size - from - to
     invariant current.size == before.size and from >= 0 and to >= 0
     invariant current.sum() == after.sum()
     invariant every i in 0..current.size {
@@ -50,12 +51,8 @@ pub fn between(before: [Units], after: [Units]) -> List<Transfer> {
     invariant transfers.sum(transfer => transfer.units) == units_moved(before, current)
     invariant if before == after { transfers.is_empty() }
 
-    if current[from] <= after[from] {
-      from += 1
-    } else if current[to] >= after[to] {
-      to += 1
-    } else {
-      units = min(current[from] - after[from], after[to] - current[to])
+    units = min(current[from] - after[from], after[to] - current[to])
+    if units > 0 {
       transfers.push(Transfer { from, to, units })
       spec previous = current
       current[from] -= units
@@ -67,6 +64,8 @@ pub fn between(before: [Units], after: [Units]) -> List<Transfer> {
         i => max(before[i] - current[i], 0),
       )
     }
+
+    if current[from] <= after[from] { from += 1 } else { to += 1 }
   }
 
   prove current == after
