@@ -113,7 +113,13 @@ test "what can't be done is refused" {
   expect plan([locked(5, 1)], -1) fails :not_enough(0)
   expect plan([locked(5, 1), holding(7, 1)], each(-8, Int.min_value())) fails :not_enough(7)
   expect plan([locked(5, 1)], 0).adjustments == [0]
+}
+
+test "each refusal explains itself" {
+  expect "{Problem.no_weight}" == "no holding has a weight, so there are no targets"
+  expect "{Problem.all_locked}" == "nothing can be added, since every holding is locked"
   expect "{Problem.not_enough(7)}" == "the unlocked holdings only have 7 to withdraw"
+  expect "{Problem.too_large}" == "the units or the weights add up to more than 9223372036854775807"
 }
 
 test "totals may be as large as an Int, and no larger" {
