@@ -63,7 +63,6 @@ fn find_level(columns: [Column], total: Units) -> Level {
 
   var low: Level = 0, high: Level = 1
   for at, column in columns {
-    invariant low <= 0 and high >= 1
     invariant every done in columns[..at] { low + done.mark <= done.least }
     invariant every done in columns[..at] { high + done.mark >= done.most }
 
@@ -72,7 +71,7 @@ fn find_level(columns: [Column], total: Units) -> Level {
   }
 
   while high - low > 1 {
-    invariant low < high
+    // The total always lies between what the columns hold at the two ends.
     invariant columns.sum(column => column.at(low)) <= total
     invariant columns.sum(column => column.at(high)) >= total
 

@@ -6,7 +6,6 @@ pub module
 part proofs/steering
 
 import ./adjustments
-import ./leveling
 import ./positions { Position }
 import ./rebalancing
 import ./targets

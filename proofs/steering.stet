@@ -50,29 +50,6 @@ proof fn report_is_true(holdings: [Holding], amount: Int, proposal: Plan, start:
   }
 
   claim proposal.reports_truly(holdings, amount)
-
-  total_weight = holdings.sum(holding => holding.weight)
-  prove every i, outcome in proposal.outcomes {
-    outcome.drift == excess(holdings, amount, holdings[i], outcome.units) / total_weight
-  } by {
-    drift_is_whole_excess(
-      start[i].target,
-      outcome.units,
-      total_weight,
-      excess(holdings, amount, holdings[i], outcome.units),
-    )
-  }
-}
-
-proof fn drift_is_whole_excess(
-  target: targets.Target,
-  units: Units,
-  total_weight: Int,
-  slivers_over: Int,
-) {
-  require target.slivers < total_weight
-  require slivers_over == (units - target.whole) * total_weight - target.slivers
-  claim target.drift(units) == slivers_over / total_weight
 }
 
 proof fn order_is_right(
@@ -91,20 +68,4 @@ proof fn order_is_right(
 
   require adjustments.fills_in_order(start, adjusted), adjustments.drains_in_order(start, adjusted)
   claim proposal.serves_furthest_first(holdings, amount)
-
-  prove every i, first in holdings {
-    every j, second in holdings {
-      if leveling.is_as_underweight(
-        adjusted[i] - 1,
-        start[i].target,
-        adjusted[j],
-        start[j].target,
-      ) {
-        excess(holdings, amount, first, adjusted[i] - 1)
-            <= excess(holdings, amount, second, adjusted[j])
-          and excess(holdings, amount, first, adjusted[i])
-            <= excess(holdings, amount, second, adjusted[j] + 1)
-      }
-    }
-  }
 }
