@@ -12,3 +12,11 @@
 4. My addition goes to the most underweight holdings first, and my withdrawal comes from the most overweight.
 5. If that leaves everything within its band, I'm not asked to transfer anything.
 6. Otherwise the transfers bring everything within its band, or as near as the locks allow, and no fewer units could do that.
+
+## Other rules
+- If every unlocked holding is at or above the top of its band, the rest of an addition goes to those that are least over their targets. One with no weight gets none of that, unless no unlocked holding has a weight.
+- If every unlocked holding is at or below the bottom of its band, the rest of a withdrawal comes from those that are least under their targets.
+- Of two holdings that are equally far from their targets, the earlier in the list ends with the odd unit.
+- Where transfers need units from holdings that are within their bands, the most overweight give them. Where they have units to place, the most underweight take them.
+- A transfer never takes a holding out of its band, or further outside it, even to help one that's worse off.
+- It's the units moved that are kept to a minimum. The number of transfers is less than the number of holdings that they change, but may not be the least possible.
