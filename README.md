@@ -54,9 +54,12 @@ A locked holding never changes, but counts toward the total. That can put the ba
 | `:not_enough(available)` | The withdrawal is more than the unlocked holdings have. |
 | `:too_large` | The weights, or the units before or after the change, add up to more than an Int holds. |
 
+If several apply, `:no_weight` comes first, then `:too_large` for the holdings as they are, then `:not_enough` or `:all_locked`.
+
 ## What's proved
 These hold for every call of `plan`:
 - It returns a plan unless one of the four cases above applies. It never panics or runs forever.
+- A failure is the case that applies, or the first of them. After `:not_enough(available)`, a withdrawal of up to that many succeeds, and any larger one fails.
 - The adjustments add up to exactly the amount. An addition takes from no holding, and a withdrawal adds to none.
 - The transfers lead exactly to the outcomes, and no holding both sends and receives.
 - No holding goes negative at any point, and a locked one is never adjusted or part of a transfer.
@@ -67,7 +70,7 @@ These hold for every call of `plan`:
 
 ## What's only tested
 Small plans are compared with a model that hands out one unit at a time, and tries every arrangement. That, and examples, are all that check:
-- which failure is reported, and what `is_within_bands()` answers
+- what `is_within_bands()` answers
 - that every band is met when nothing is locked
 - how ties are broken, and how an amount is shared once no band has room for it
 - that of the smallest transfers, the plan picks those that end nearest the targets

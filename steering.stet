@@ -64,6 +64,7 @@ pub fn plan(holdings: [Holding], amount: Int) -> Plan fails Problem {
   claim succeeds
     == (0 < holdings.sum(holding => holding.weight) <= Int.max_value()
       and can_change(holdings, amount))
+  claim if fails problem { is_first_problem(holdings, amount, problem) }
   claim if succeeds {
     result.adjustments.size == holdings.size and result.outcomes.size == holdings.size
   }
@@ -155,9 +156,21 @@ pub fn plan(holdings: [Holding], amount: Int) -> Plan fails Problem {
   proposal
 }
 
+// A caller who's told that there's not enough can withdraw that many units, and not one more.
+pub proof fn retry_succeeds(holdings: [Holding], amount: Int, retry: Int) {
+  require Int.min_value() <= retry <= 0
+  claim if plan(holdings, amount) fails :not_enough(most) {
+    (plan(holdings, retry) succeeds) == (-retry <= most)
+  }
+}
+
 // Returns what the holdings will add up to, or fails if they can't take or supply the amount.
 fn total_after(holdings: [Holding], amount: Int) -> Units fails Problem {
   claim succeeds == can_change(holdings, amount)
+  claim if fails problem and 0 < holdings.sum(holding => holding.weight) <= Int.max_value() {
+    is_first_problem(holdings, amount, problem)
+  }
+
   claim if succeeds { result == holdings.sum(holding => holding.units) + amount }
   claim if succeeds {
     result >= holdings.sum(holding => if holding.is_locked { holding.units } else { 0 })
@@ -204,6 +217,25 @@ pub spec fn can_change(holdings: [Holding], amount: Int) -> Bool {
   holdings.sum(holding => holding.units) + max(amount, 0) <= Int.max_value()
     and unlocked.sum(holding => holding.units) + amount >= 0
     and (amount <= 0 or unlocked.size > 0)
+}
+
+// Whether this is what's wrong with the request. If several things are, it's the first one here.
+pub spec fn is_first_problem(holdings: [Holding], amount: Int, problem: Problem) -> Bool {
+  total = holdings.sum(holding => holding.units)
+  total_weight = holdings.sum(holding => holding.weight)
+  unlocked = holdings.filter(holding => not holding.is_locked)
+  available = unlocked.sum(holding => holding.units)
+  if total_weight == 0 {
+    problem is :no_weight
+  } else if max(total, total_weight) > Int.max_value() {
+    problem is :too_large
+  } else if available + amount < 0 {
+    problem is :not_enough(most) and most == available
+  } else if amount > 0 and unlocked.size == 0 {
+    problem is :all_locked
+  } else {
+    total + amount > Int.max_value() and problem is :too_large
+  }
 }
 
 // Whether some adjustments and transfers could leave the holdings with these units.

@@ -115,6 +115,21 @@ test "what can't be done is refused" {
   expect plan([locked(5, 1)], 0).adjustments == [0]
 }
 
+test "a refused withdrawal can be tried again with the number that it gives" {
+  holdings = [locked(50, 1), holding(7, 0), holding(5, 1)]
+  expect plan(holdings, -13) fails :not_enough(12)
+  expect plan(holdings, -12).adjustments == [0, -7, -5]
+}
+
+test "of two things that are wrong, the one with the holdings themselves is reported" {
+  most = Int.max_value()
+  expect plan([locked(5, 0)], each(1, -1)) fails :no_weight
+  expect plan([holding(most, 0), holding(1, 0)], 0) fails :no_weight
+  expect plan([locked(most, 1), locked(1, 1)], each(1, -1)) fails :too_large
+  expect plan([locked(1, most), locked(1, 1)], each(1, -1)) fails :too_large
+  expect plan([locked(most, 1)], 1) fails :all_locked
+}
+
 test "each refusal explains itself" {
   expect "{Problem.no_weight}" == "no holding has a weight, so there are no targets"
   expect "{Problem.all_locked}" == "nothing can be added, since every holding is locked"
