@@ -66,11 +66,11 @@ These hold for every call of `plan`:
 - While an unlocked holding is below the top of its band, an addition gives no unit to one that's less underweight, and fills no other past the top of its own. A withdrawal does the reverse.
 - If the adjustments leave everything within its band, there are no transfers.
 - Given those adjustments, no other transfers leave fewer units outside the bands, and none that do as well move fewer units.
+- If nothing is locked, every holding ends within its band.
+- `is_within_bands()` is true exactly when every holding ends within its tolerance, or less than a unit from its target.
 - Each outcome's band and drift are the ones that the weights and tolerances give.
 
 ## What's only tested
 Small plans are compared with a model that hands out one unit at a time, and tries every arrangement. That, and examples, are all that check:
-- what `is_within_bands()` answers
-- that every band is met when nothing is locked
 - how ties are broken, and how an amount is shared once no band has room for it
 - that of the smallest transfers, the plan picks those that end nearest the targets

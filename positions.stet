@@ -1,7 +1,7 @@
 // Sets each holding beside its target and its band.
 
 import ./leveling { Slot }
-import ./targets { Band, Share, Target, Tolerance, Units, tolerates }
+import ./targets { Band, Share, Target, Tolerance, Units, surrounds, tolerates }
 
 // Only the ratios between weights matter, so 3 and 2 are the same as 60 and 40.
 pub data Holding {
@@ -24,6 +24,7 @@ pub fn locate(holdings: [Holding], total: Units, total_weight: Units) -> List<Po
   claim every i, holding in holdings {
     is_target(result[i].target, holding, total, total_weight)
       and is_band(result[i].band, holding, total, total_weight)
+      and surrounds(result[i].band, result[i].target)
   }
 
   holdings.map(holding => {

@@ -27,6 +27,10 @@ pub fn rebalance(positions: [Position], total: Units) -> List<Units> {
     every i, position in positions { result[i] == position.units }
   }
 
+  claim if positions.all(position => not position.is_locked) and has_room(positions, total) {
+    every i, position in positions { position.band.has(result[i]) }
+  }
+
   claim every other: List<Units> {
     if is_arrangement(positions, other) { is_as_good(positions, result, other) }
   }
@@ -57,6 +61,9 @@ fn supply_of(positions: [Position], total: Units) -> Supply {
   proved require total == positions.sum(position => position.units)
   claim positions.sum(position => slot_for(position, result).least) <= total
   claim positions.sum(position => slot_for(position, result).most) >= total
+  claim if positions.all(position => not position.is_locked) and has_room(positions, total) {
+    result is :short | :ample
+  }
 
   if positions.sum(position => i128(slot_for(position, :short).least)) > total { return :scarce }
   if positions.sum(position => i128(slot_for(position, :ample).least)) > total { return :short }
@@ -73,6 +80,12 @@ fn slot_for(position: Position, supply: Supply) -> Slot {
     :ample => position.slot(nearest, band.high)
     :overflowing => position.slot(band.high, max(position.units, band.high))
   }
+}
+
+// Whether the bands can hold this total between them.
+pub spec fn has_room(positions: [Position], total: Int) -> Bool {
+  positions.sum(position => position.band.low) <= total
+    and positions.sum(position => position.band.high) >= total
 }
 
 // Whether transfers could leave the holdings with these units.

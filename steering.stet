@@ -34,7 +34,11 @@ pub data Outcome {
   band: Band,
 }
 
-pub fn Outcome.is_within_band(self) -> Bool { @band.has(@units) }
+pub fn Outcome.is_within_band(self) -> Bool {
+  claim result == (@band.low <= @units <= @band.high)
+
+  @band.has(@units)
+}
 
 // This can only be false if a holding is locked.
 pub fn Plan.is_within_bands(self) -> Bool { @outcomes.all(outcome => outcome.is_within_band()) }
@@ -117,6 +121,15 @@ pub fn plan(holdings: [Holding], amount: Int) -> Plan fails Problem {
     }
   }
 
+  // The verdict is the one that the tolerances give, and only a lock can make it false.
+  claim if succeeds {
+    result.is_within_bands() == every i, holding in holdings {
+      is_tolerated(holdings, amount, holding, result.outcomes[i].units)
+    }
+  }
+
+  claim if succeeds and holdings.all(holding => not holding.is_locked) { result.is_within_bands() }
+
   claim if succeeds { result.reports_truly(holdings, amount) }
   claim if succeeds { result.serves_furthest_first(holdings, amount) }
 
@@ -151,7 +164,16 @@ pub fn plan(holdings: [Holding], amount: Int) -> Plan fails Problem {
     same_measures(holdings, proposal, midway, adjusted, final, other)
   }
 
+  prove if holdings.all(holding => not holding.is_locked) { proposal.is_within_bands() } by {
+    bands_can_be_met(holdings, amount, start)
+    prove rebalancing.has_room(midway, total)
+    prove midway.all(position => not position.is_locked)
+    prove every i in 0..start.size { start[i].band.has(final[i]) }
+    prove every outcome in proposal.outcomes { outcome.is_within_band() }
+  }
+
   proof report_is_true(holdings, amount, proposal, start)
+  proof verdict_is_true(holdings, amount, proposal)
   proof order_is_right(holdings, amount, proposal, start, adjusted)
   proposal
 }
@@ -262,6 +284,13 @@ pub spec fn Plan.is_as_good_as(self, holdings: [Holding], other: [Units]) -> Boo
 pub spec fn excess(holdings: [Holding], amount: Int, holding: Holding, units: Int) -> Int {
   total = holdings.sum(each => each.units) + amount
   units * holdings.sum(each => each.weight) - total * holding.weight
+}
+
+// Whether the holding's tolerance allows these units, once the amount has been added.
+pub spec fn is_tolerated(holdings: [Holding], amount: Int, holding: Holding, units: Int) -> Bool {
+  total = holdings.sum(each => each.units) + amount
+  total_weight = holdings.sum(each => each.weight)
+  targets.tolerates(holding.tolerance, units, total, holding.weight, total_weight)
 }
 
 // Whether each outcome's band and drift are those that the weights and tolerances give.

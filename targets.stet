@@ -30,6 +30,7 @@ pub fn Share.target(self) -> Target {
 
 pub fn Share.band(self, tolerance: Tolerance) -> Band {
   claim result.high <= @total
+  claim surrounds(result, @target())
   claim every units in 0..=@total {
     result.has(units) == tolerates(tolerance, units, @total, @weight, @total_weight)
   }
@@ -68,6 +69,11 @@ pub fn Target.drift(self, units: Units) -> Int {
 }
 
 pub fn Band.has(self, units: Int) -> Bool { @low <= units <= @high }
+
+// Whether the band has the whole numbers on both sides of the target.
+pub spec fn surrounds(band: Band, target: Target) -> Bool {
+  band.low <= target.whole and target.whole + min(target.slivers, 1) <= band.high
+}
 
 // How many units a holding is outside the band, on either side.
 pub spec fn Band.overshoot(self, units: Int) -> Int { max(@low - units, 0) + max(units - @high, 0) }

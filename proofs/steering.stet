@@ -40,6 +40,7 @@ spec fn is_located(holdings: [Holding], amount: Int, start: [Position]) -> Bool 
       and start[i].is_locked == holding.is_locked
       and positions.is_target(start[i].target, holding, total, total_weight)
       and positions.is_band(start[i].band, holding, total, total_weight)
+      and targets.surrounds(start[i].band, start[i].target)
   }
 }
 
@@ -50,6 +51,48 @@ proof fn report_is_true(holdings: [Holding], amount: Int, proposal: Plan, start:
   }
 
   claim proposal.reports_truly(holdings, amount)
+}
+
+proof fn verdict_is_true(holdings: [Holding], amount: Int, proposal: Plan) {
+  require proposal.reports_truly(holdings, amount)
+  require proposal.outcomes.sum(outcome => outcome.units)
+    == holdings.sum(holding => holding.units) + amount
+  claim every i, outcome in proposal.outcomes {
+    outcome.is_within_band() == is_tolerated(holdings, amount, holdings[i], outcome.units)
+  }
+}
+
+// Each band surrounds its target, and the targets add up to the total.
+proof fn bands_can_be_met(holdings: [Holding], amount: Int, start: [Position]) {
+  require is_located(holdings, amount, start)
+  claim rebalancing.has_room(start, holdings.sum(holding => holding.units) + amount)
+
+  total = holdings.sum(holding => holding.units) + amount
+  total_weight = holdings.sum(holding => holding.weight)
+  surround_first(holdings, start, total, total_weight, holdings.size)
+}
+
+proof fn surround_first(
+  holdings: [Holding],
+  start: [Position],
+  total: Int,
+  total_weight: Int,
+  count: Int,
+) {
+  require 0 <= count <= holdings.size == start.size
+  require every i, holding in holdings {
+    positions.is_target(start[i].target, holding, total, total_weight)
+      and targets.surrounds(start[i].band, start[i].target)
+  }
+
+  decreases count
+  claim start[..count].sum(position => position.band.low) * total_weight
+    <= total * holdings[..count].sum(holding => holding.weight)
+    <= start[..count].sum(position => position.band.high) * total_weight
+
+  if count > 0 {
+    surround_first(holdings, start, total, total_weight, count - 1)
+  }
 }
 
 proof fn order_is_right(
