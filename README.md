@@ -63,7 +63,9 @@ These hold for every call of `plan`:
 - The adjustments add up to exactly the amount. An addition takes from no holding, and a withdrawal adds to none.
 - The transfers lead exactly to the outcomes, and no holding both sends and receives.
 - No holding goes negative at any point, and a locked one is never adjusted or part of a transfer.
-- While an unlocked holding is below the top of its band, an addition gives no unit to one that's less underweight, and fills no other past the top of its own. A withdrawal does the reverse.
+- An addition is shared as if one unit at a time went to the most underweight unlocked holding. One that's at or above the top of its band is passed over until they all are, and after that one with no weight is passed over unless none has a weight.
+- A withdrawal is shared as if one unit at a time came from the most overweight unlocked holding that has any. One that's at or below the bottom of its band is passed over until they all are.
+- Where either is a tie, the earlier holding ends with the odd unit.
 - If the adjustments leave everything within its band, there are no transfers.
 - Given those adjustments, no other transfers leave fewer units outside the bands, and none that do as well move fewer units.
 - If nothing is locked, every holding ends within its band.
@@ -72,5 +74,5 @@ These hold for every call of `plan`:
 
 ## What's only tested
 Small plans are compared with a model that hands out one unit at a time, and tries every arrangement. That, and examples, are all that check:
-- how ties are broken, and how an amount is shared once no band has room for it
+- how ties between transfers are broken
 - that of the smallest transfers, the plan picks those that end nearest the targets

@@ -1,8 +1,8 @@
 // Directs an addition or a withdrawal, without moving anything between holdings.
 
-import ./leveling { Slot, is_as_underweight, share_out }
+import ./leveling { Slot, is_ahead, share_out }
 import ./positions { Position }
-import ./targets { Units }
+import ./targets { Band, Units }
 
 // Returns each holding's units once they've been raised to this total.
 pub fn add(positions: [Position], total: Units) -> List<Units> {
@@ -58,26 +58,38 @@ fn overdrain(position: Position) -> Slot {
   position.slot(0, min(position.units, position.band.low))
 }
 
-// While one holding has room in its band, no other is filled past its own, or out of turn.
+// An addition fills the bands, then the holdings that have a weight, and then the rest.
+pub spec fn fill_stage(band: Band, has_weight: Bool, units: Int) -> Int {
+  if units < band.high { 0 } else if has_weight { 1 } else { 2 }
+}
+
+// A withdrawal takes what the bands can spare, and then the rest.
+pub spec fn drain_stage(band: Band, units: Int) -> Int {
+  if units > band.low { 0 } else { 1 }
+}
+
+// The last unit that any holding got was due before the next one of any other.
 pub spec fn fills_in_order(positions: [Position], units: [Units]) -> Bool {
   units.size == positions.size and every i, filled in positions {
     every j, other in positions {
-      if units[i] > filled.units and not other.is_locked and units[j] < other.band.high {
-        units[i] <= filled.band.high
-          and is_as_underweight(units[i] - 1, filled.target, units[j], other.target)
+      if units[i] > filled.units and not other.is_locked {
+        lead = fill_stage(other.band, other.has_weight, units[j])
+          - fill_stage(filled.band, filled.has_weight, units[i] - 1)
+        lead > 0
+          or (lead == 0 and is_ahead(units[i] - 1, filled.target, units[j], other.target, i < j))
       }
     }
   }
 }
 
-// While one holding has units to spare in its band, no other is drained past its own, or out of
-// turn.
+// The last unit that any holding gave was due before the next one of any other.
 pub spec fn drains_in_order(positions: [Position], units: [Units]) -> Bool {
   units.size == positions.size and every i, drained in positions {
     every j, other in positions {
-      if units[i] < drained.units and not other.is_locked and units[j] > other.band.low {
-        units[i] >= drained.band.low
-          and is_as_underweight(units[j] - 1, other.target, units[i], drained.target)
+      if units[i] < drained.units and not other.is_locked and units[j] > 0 {
+        lead = drain_stage(other.band, units[j]) - drain_stage(drained.band, units[i] + 1)
+        lead > 0
+          or (lead == 0 and is_ahead(units[j] - 1, other.target, units[i], drained.target, j < i))
       }
     }
   }

@@ -16,7 +16,7 @@ pub fn share_out(slots: [Slot], total: Units) -> List<Units> {
   claim every i in 0..slots.size {
     every j in 0..slots.size {
       if result[i] > slots[i].least and result[j] < slots[j].most {
-        is_as_underweight(result[i] - 1, slots[i].target, result[j], slots[j].target)
+        is_ahead(result[i] - 1, slots[i].target, result[j], slots[j].target, i < j)
       }
     }
   }
@@ -39,10 +39,21 @@ pub fn share_out(slots: [Slot], total: Units) -> List<Units> {
   List.filled_by(slots.size, i => settled[i] + extras[i])
 }
 
-// Whether `units` is at least as far under `target` as `other_units` is under `other`.
-pub spec fn is_as_underweight(units: Int, target: Target, other_units: Int, other: Target) -> Bool {
-  units - target.whole < other_units - other.whole
-    or (units - target.whole == other_units - other.whole and target.slivers >= other.slivers)
+// Whether `units` is further under `target` than `other_units` is under `other`, or wins the tie.
+pub spec fn is_ahead(
+  units: Int,
+  target: Target,
+  other_units: Int,
+  other: Target,
+  wins_tie: Bool,
+) -> Bool {
+  if units - target.whole != other_units - other.whole {
+    units - target.whole < other_units - other.whole
+  } else if target.slivers != other.slivers {
+    target.slivers > other.slivers
+  } else {
+    wins_tie
+  }
 }
 
 // At level 0 a column stands at its mark, and it rises and falls with the level, within its limits.
@@ -94,7 +105,8 @@ fn fill(columns: [Column], total: Units) -> List<Units> {
   claim every i in 0..columns.size {
     every j in 0..columns.size {
       if result[i] > columns[i].least and result[j] < columns[j].most {
-        result[i] - 1 - columns[i].mark <= result[j] - columns[j].mark
+        gap = (result[j] - columns[j].mark) - (result[i] - 1 - columns[i].mark)
+        gap > 0 or (gap == 0 and i < j)
       }
     }
   }
@@ -107,6 +119,13 @@ fn fill(columns: [Column], total: Units) -> List<Units> {
     invariant spare <= columns[at..].sum(rest => rest.at(level + 1) - rest.at(level))
     invariant every i in 0..at {
       columns[i].at(level) <= heights[i] <= columns[i].at(level + 1)
+    }
+
+    // Once a column has been left short, nothing is left for the later ones.
+    invariant every j in 0..at {
+      if heights[j] < columns[j].at(level + 1) {
+        spare == 0 and every i in j + 1..at { heights[i] == columns[i].at(level) }
+      }
     }
 
     extra = min(spare, column.at(level + 1) - column.at(level))

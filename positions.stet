@@ -18,7 +18,9 @@ pub fn locate(holdings: [Holding], total: Units, total_weight: Units) -> List<Po
   proved require total_weight == holdings.sum(holding => holding.weight) and total_weight > 0
   claim result.size == holdings.size
   claim every i, holding in holdings {
-    result[i].units == holding.units and result[i].is_locked == holding.is_locked
+    result[i].units == holding.units
+      and result[i].is_locked == holding.is_locked
+      and result[i].has_weight == (holding.weight > 0)
   }
 
   claim every i, holding in holdings {

@@ -5,7 +5,8 @@ pub module
 
 part proofs/steering
 
-import ./adjustments
+import ./adjustments { drain_stage, fill_stage }
+import ./leveling
 import ./positions { Position }
 import ./rebalancing
 import ./targets
@@ -303,8 +304,9 @@ pub spec fn Plan.reports_truly(self, holdings: [Holding], amount: Int) -> Bool {
   }
 }
 
-// While an unlocked holding j has room in its band, no addition takes a holding i past its own, or
-// gives it a unit when it's less underweight than j. A withdrawal is the mirror image.
+// Whether the adjustments are those that you'd get by serving one unit at a time, in order of
+// stage, then distance from target, then index. The last unit that a holding i got, or gave, comes
+// before the next one of any unlocked holding j.
 pub spec fn Plan.serves_furthest_first(self, holdings: [Holding], amount: Int) -> Bool {
   holdings.size == @outcomes.size == @adjustments.size and every i, served in holdings {
     every j, other in holdings {
@@ -313,12 +315,14 @@ pub spec fn Plan.serves_furthest_first(self, holdings: [Holding], amount: Int) -
       other_excess = excess(holdings, amount, other, other_units)
       if other.is_locked {
         true
-      } else if @adjustments[i] > 0 and other_units < @outcomes[j].band.high {
-        units <= @outcomes[i].band.high
-          and excess(holdings, amount, served, units - 1) <= other_excess
-      } else if @adjustments[i] < 0 and other_units > @outcomes[j].band.low {
-        units >= @outcomes[i].band.low
-          and excess(holdings, amount, served, units + 1) >= other_excess
+      } else if @adjustments[i] > 0 {
+        stage = fill_stage(@outcomes[i].band, served.weight > 0, units - 1)
+        other_stage = fill_stage(@outcomes[j].band, other.weight > 0, other_units)
+        (stage, excess(holdings, amount, served, units - 1), i) < (other_stage, other_excess, j)
+      } else if @adjustments[i] < 0 and other_units > 0 {
+        stage = drain_stage(@outcomes[i].band, units + 1)
+        other_stage = drain_stage(@outcomes[j].band, other_units)
+        (stage, -excess(holdings, amount, served, units + 1), -i) < (other_stage, -other_excess, -j)
       } else {
         true
       }

@@ -50,6 +50,20 @@ test "nothing is pushed out of its band while another holding has room" {
     == [0, -22, -38]
 }
 
+test "once every band is full, the rest goes to those that are least over their targets" {
+  // The targets are 100 each, and the bands end at 102, 110 and 100.
+  holdings = [locked(0, 1), holding(50, 1, 2), holding(50, 1, 10), holding(160, 1)]
+  expect plan(holdings, 140).adjustments == [0, 70, 70, 0]
+  expect plan([locked(0, 1), holding(0, 1), holding(0, 1)], 9).adjustments == [0, 5, 4]
+}
+
+test "once no band can spare a unit, the rest comes from those that are least under target" {
+  // The targets are 100 each, and the bands start at 98, 90 and 100.
+  holdings = [locked(220, 1), holding(150, 1, 2), holding(150, 1, 10), holding(20, 1)]
+  expect plan(holdings, -140).adjustments == [0, -70, -70, 0]
+  expect plan([locked(90, 1), holding(9, 1), holding(9, 1)], -3).adjustments == [0, -1, -2]
+}
+
 test "a holding with no weight only takes an overflow if no other can" {
   expect plan([locked(0, 1), holding(0, 1), holding(0, 0)], 100).adjustments == [0, 100, 0]
   expect plan([locked(0, 1), holding(0, 0), holding(0, 0)], 100).adjustments == [0, 50, 50]

@@ -38,6 +38,7 @@ spec fn is_located(holdings: [Holding], amount: Int, start: [Position]) -> Bool 
   total_weight > 0 and start.size == holdings.size and every i, holding in holdings {
     start[i].units == holding.units
       and start[i].is_locked == holding.is_locked
+      and start[i].has_weight == (holding.weight > 0)
       and positions.is_target(start[i].target, holding, total, total_weight)
       and positions.is_band(start[i].band, holding, total, total_weight)
       and targets.surrounds(start[i].band, start[i].target)
@@ -111,4 +112,30 @@ proof fn order_is_right(
 
   require adjustments.fills_in_order(start, adjusted), adjustments.drains_in_order(start, adjusted)
   claim proposal.serves_furthest_first(holdings, amount)
+
+  prove every i in 0..holdings.size {
+    every j in 0..holdings.size {
+      leveling.is_ahead(adjusted[i] - 1, start[i].target, adjusted[j], start[j].target, i < j)
+        == ((excess(holdings, amount, holdings[i], adjusted[i] - 1), i)
+          < (excess(holdings, amount, holdings[j], adjusted[j]), j))
+    }
+  } by {
+    ahead_by_excess(holdings, amount, start, i, adjusted[i] - 1, j, adjusted[j])
+  }
+}
+
+// Comparing whole units and then slivers is the same as comparing exact distances from the targets.
+proof fn ahead_by_excess(
+  holdings: [Holding],
+  amount: Int,
+  start: [Position],
+  i: Int,
+  units: Int,
+  j: Int,
+  other_units: Int,
+) {
+  require is_located(holdings, amount, start), 0 <= i < holdings.size, 0 <= j < holdings.size
+  claim leveling.is_ahead(units, start[i].target, other_units, start[j].target, i < j)
+    == ((excess(holdings, amount, holdings[i], units), i)
+      < (excess(holdings, amount, holdings[j], other_units), j))
 }
