@@ -66,6 +66,7 @@ These hold for every call of `plan`:
 - An addition is shared as if one unit at a time went to the most underweight unlocked holding. One that's at or above the top of its band is passed over until they all are, and after that one with no weight is passed over unless none has a weight.
 - A withdrawal is shared as if one unit at a time came from the most overweight unlocked holding that has any. One that's at or below the bottom of its band is passed over until they all are.
 - Where either is a tie, the earlier holding ends with the odd unit.
+- Whatever the bands are, an addition never leaves an unlocked holding under its target while it gives a unit to one that's less underweight. If nothing is locked, it takes no holding a whole unit past its target. A withdrawal does the reverse.
 - If the adjustments leave everything within its band, there are no transfers.
 - Given those adjustments, no other transfers leave fewer units outside the bands, and none that do as well move fewer units.
 - If nothing is locked, every holding ends within its band.

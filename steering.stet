@@ -134,6 +134,15 @@ pub fn plan(holdings: [Holding], amount: Int) -> Plan fails Problem {
   claim if succeeds { result.reports_truly(holdings, amount) }
   claim if succeeds { result.serves_furthest_first(holdings, amount) }
 
+  // Whatever the bands are, no holding is left under its target while one that's better off is
+  // filled, or left over its target while one that's worse off is drained.
+  claim if succeeds { result.neglects_none(holdings, amount) }
+
+  // Only a lock can make an adjustment take a holding a whole unit past its target.
+  claim if succeeds and holdings.all(holding => not holding.is_locked) {
+    result.stops_at_targets(holdings, amount)
+  }
+
   total_weight = Units.of(holdings.sum(holding => i128(holding.weight))) else fail :too_large
   if total_weight == 0 { fail :no_weight }
   total = total_after(holdings, amount)
@@ -176,6 +185,13 @@ pub fn plan(holdings: [Holding], amount: Int) -> Plan fails Problem {
   proof report_is_true(holdings, amount, proposal, start)
   proof verdict_is_true(holdings, amount, proposal)
   proof order_is_right(holdings, amount, proposal, start, adjusted)
+  proof order_is_harmless(holdings, amount, proposal, start)
+  prove if holdings.all(holding => not holding.is_locked) {
+    proposal.stops_at_targets(holdings, amount)
+  } by {
+    targets_are_not_passed(holdings, amount, proposal)
+  }
+
   proposal
 }
 
@@ -327,5 +343,33 @@ pub spec fn Plan.serves_furthest_first(self, holdings: [Holding], amount: Int) -
         true
       }
     }
+  }
+}
+
+pub spec fn Plan.neglects_none(self, holdings: [Holding], amount: Int) -> Bool {
+  holdings.size == @adjustments.size and every i, served in holdings {
+    every j, other in holdings {
+      units = served.units + @adjustments[i]
+      other_excess = excess(holdings, amount, other, other.units + @adjustments[j])
+      if other.is_locked {
+        true
+      } else if @adjustments[i] > 0 and other_excess < 0 {
+        excess(holdings, amount, served, units - 1) <= other_excess
+      } else if @adjustments[i] < 0 and other_excess > 0 {
+        excess(holdings, amount, served, units + 1) >= other_excess
+      } else {
+        true
+      }
+    }
+  }
+}
+
+// Whether a holding was still under its target before the last unit that it got, or still over it
+// before the last unit that it gave.
+pub spec fn Plan.stops_at_targets(self, holdings: [Holding], amount: Int) -> Bool {
+  holdings.size == @adjustments.size and every i, holding in holdings {
+    units = holding.units + @adjustments[i]
+    (@adjustments[i] <= 0 or excess(holdings, amount, holding, units - 1) < 0)
+      and (@adjustments[i] >= 0 or excess(holdings, amount, holding, units + 1) > 0)
   }
 }

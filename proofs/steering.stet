@@ -139,3 +139,54 @@ proof fn ahead_by_excess(
     == ((excess(holdings, amount, holdings[i], units), i)
       < (excess(holdings, amount, holdings[j], other_units), j))
 }
+
+// A holding that's under its target has room in its band, and one that's over has units to spare.
+proof fn order_is_harmless(holdings: [Holding], amount: Int, proposal: Plan, start: [Position]) {
+  require is_located(holdings, amount, start), proposal.serves_furthest_first(holdings, amount)
+  require every i, outcome in proposal.outcomes { outcome.band == start[i].band }
+  claim proposal.neglects_none(holdings, amount)
+
+  prove every j, other in holdings {
+    units = other.units + proposal.adjustments[j]
+    (excess(holdings, amount, other, units) >= 0 or units < start[j].band.high)
+      and (excess(holdings, amount, other, units) <= 0 or units > start[j].band.low)
+  }
+}
+
+// The excesses add up to 0, so if one holding went past its target then another was neglected.
+proof fn targets_are_not_passed(holdings: [Holding], amount: Int, proposal: Plan) {
+  require holdings.all(holding => not holding.is_locked), proposal.neglects_none(holdings, amount)
+  require holdings.sum(holding => holding.weight) > 0, proposal.adjustments.sum() == amount
+  claim proposal.stops_at_targets(holdings, amount)
+
+  excesses = range_list(0, holdings.size)
+    .map(i => excess(holdings, amount, holdings[i], holdings[i].units + proposal.adjustments[i]))
+  total = holdings.sum(holding => holding.units) + amount
+  total_weight = holdings.sum(holding => holding.weight)
+  sum_excesses(holdings, proposal.adjustments, excesses, total, total_weight, holdings.size)
+  prove excesses.sum() == 0
+  prove excesses.any(it => it > 0) == excesses.any(it => it < 0)
+}
+
+proof fn sum_excesses(
+  holdings: [Holding],
+  changes: [Int],
+  excesses: [Int],
+  total: Int,
+  total_weight: Int,
+  count: Int,
+) {
+  require 0 <= count <= holdings.size, holdings.size == changes.size == excesses.size
+  require every i, holding in holdings {
+    excesses[i] == (holding.units + changes[i]) * total_weight - total * holding.weight
+  }
+
+  decreases count
+  claim excesses[..count].sum()
+    == (holdings[..count].sum(holding => holding.units) + changes[..count].sum()) * total_weight
+      - total * holdings[..count].sum(holding => holding.weight)
+
+  if count > 0 {
+    sum_excesses(holdings, changes, excesses, total, total_weight, count - 1)
+  }
+}
