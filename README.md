@@ -69,11 +69,12 @@ These hold for every call of `plan`:
 - Whatever the bands are, an addition never leaves an unlocked holding under its target while it gives a unit to one that's less underweight. If nothing is locked, it takes no holding a whole unit past its target. A withdrawal does the reverse.
 - If the adjustments leave everything within its band, there are no transfers.
 - Given those adjustments, no other transfers leave fewer units outside the bands, and none that do as well move fewer units.
+- Of all the transfers that do as well, the plan's take from the most overweight holdings and give to the most underweight. In a tie, the earlier holding ends with the odd unit.
+- The transfers take no holding out of its band, or further outside it.
 - If nothing is locked, every holding ends within its band.
 - `is_within_bands()` is true exactly when every holding ends within its tolerance, or less than a unit from its target.
 - Each outcome's band and drift are the ones that the weights and tolerances give.
 
 ## What's only tested
 Small plans are compared with a model that hands out one unit at a time, and tries every arrangement. That, and examples, are all that check:
-- how ties between transfers are broken
-- that of the smallest transfers, the plan picks those that end nearest the targets
+- which giver is paired with which taker, and that there are fewer transfers than holdings that they change

@@ -6,7 +6,7 @@
 
 part proofs/rebalancing
 
-import ./leveling { Slot, share_out }
+import ./leveling { Slot, is_ahead, share_out }
 import ./positions { Position }
 import ./targets { Units }
 
@@ -35,10 +35,24 @@ pub fn rebalance(positions: [Position], total: Units) -> List<Units> {
     if is_arrangement(positions, other) { is_as_good(positions, result, other) }
   }
 
+  claim every other: List<Units> {
+    if is_arrangement(positions, other) and is_as_good(positions, other, result) {
+      is_fairer(positions, result, other)
+    }
+  }
+
   supply = supply_of(positions, total)
   after = share_out(positions.map(position => slot_for(position, supply)), total)
   prove every other: List<Units> {
     if is_arrangement(positions, other) { is_as_good(positions, after, other) }
+  } by {
+    slots_are_best(positions, supply, after, other)
+  }
+
+  prove every other: List<Units> {
+    if is_arrangement(positions, other) and is_as_good(positions, other, after) {
+      is_fairer(positions, after, other)
+    }
   } by {
     slots_are_best(positions, supply, after, other)
   }
@@ -102,6 +116,17 @@ pub spec fn is_as_good(positions: [Position], units: [Units], other: [Units]) ->
   overshoot(positions, units) < overshoot(positions, other)
     or (overshoot(positions, units) == overshoot(positions, other)
       and moved(positions, units) <= moved(positions, other))
+}
+
+// Wherever the other arrangement has a unit in holding j and not in i, it's i that needs it more.
+pub spec fn is_fairer(positions: [Position], units: [Units], other: [Units]) -> Bool {
+  positions.size == units.size == other.size and every i in 0..units.size {
+    every j in 0..units.size {
+      if units[i] > other[i] and units[j] < other[j] {
+        is_ahead(units[i] - 1, positions[i].target, units[j], positions[j].target, i < j)
+      }
+    }
+  }
 }
 
 pub spec fn overshoot(positions: [Position], units: [Units]) -> Int {

@@ -118,7 +118,26 @@ pub fn plan(holdings: [Holding], amount: Int) -> Plan fails Problem {
   // No other transfers end nearer to the bands, and none that end as near move fewer units.
   claim if succeeds {
     every other: List<Units> {
-      if is_reachable(holdings, amount, other) { result.is_as_good_as(holdings, other) }
+      if is_reachable(holdings, amount, other) { result.cost() <= result.cost_of(holdings, other) }
+    }
+  }
+
+  // Of all those that do as well, these give to the most underweight and take from the most
+  // overweight.
+  claim if succeeds {
+    every other: List<Units> {
+      if is_reachable(holdings, amount, other)
+          and result.cost() == result.cost_of(holdings, other) {
+        result.is_fairer_than(holdings, amount, other)
+      }
+    }
+  }
+
+  // No holding is taken out of its band, or further outside it, for another's sake.
+  claim if succeeds {
+    every i, outcome in result.outcomes {
+      outcome.band.overshoot(outcome.units)
+        <= outcome.band.overshoot(holdings[i].units + result.adjustments[i])
     }
   }
 
@@ -167,11 +186,26 @@ pub fn plan(holdings: [Holding], amount: Int) -> Plan fails Problem {
   }
 
   prove every other: List<Units> {
-    if is_reachable(holdings, amount, other) { proposal.is_as_good_as(holdings, other) }
+    if is_reachable(holdings, amount, other) {
+      proposal.cost() <= proposal.cost_of(holdings, other)
+    }
   } by {
     prove rebalancing.is_arrangement(midway, other)
     prove rebalancing.is_as_good(midway, final, other)
     same_measures(holdings, proposal, midway, adjusted, final, other)
+  }
+
+  prove every other: List<Units> {
+    if is_reachable(holdings, amount, other)
+        and proposal.cost() == proposal.cost_of(holdings, other) {
+      proposal.is_fairer_than(holdings, amount, other)
+    }
+  } by {
+    prove rebalancing.is_arrangement(midway, other)
+    same_measures(holdings, proposal, midway, adjusted, final, other)
+    prove rebalancing.is_as_good(midway, other, final)
+    prove rebalancing.is_fairer(midway, final, other)
+    same_fairness(holdings, amount, proposal, start, midway, final, other)
   }
 
   prove if holdings.all(holding => not holding.is_locked) { proposal.is_within_bands() } by {
@@ -286,15 +320,35 @@ pub spec fn is_reachable(holdings: [Holding], amount: Int, units: [Units]) -> Bo
     }
 }
 
-// Compares the plan's transfers with any that lead from its adjustments to the other units.
-pub spec fn Plan.is_as_good_as(self, holdings: [Holding], other: [Units]) -> Bool {
-  if not (holdings.size == other.size == @outcomes.size == @adjustments.size) { return false }
+// The units that the plan leaves outside the bands, and then the units that it transfers.
+pub spec fn Plan.cost(self) -> (Int, Int) {
+  (
+    @outcomes.sum(outcome => outcome.band.overshoot(outcome.units)),
+    @transfers.sum(transfer => transfer.units),
+  )
+}
+
+// The least that it would cost to go from the plan's adjustments to the other units.
+pub spec fn Plan.cost_of(self, holdings: [Holding], other: [Units]) -> (Int, Int) {
+  if not (holdings.size == other.size == @outcomes.size == @adjustments.size) { return (-1, -1) }
   all = range_list(0, holdings.size)
-  overshoot = all.sum(i => @outcomes[i].band.overshoot(@outcomes[i].units))
-  other_overshoot = all.sum(i => @outcomes[i].band.overshoot(other[i]))
-  moved = @transfers.sum(transfer => transfer.units)
-  other_moved = all.sum(i => max(holdings[i].units + @adjustments[i] - other[i], 0))
-  overshoot < other_overshoot or (overshoot == other_overshoot and moved <= other_moved)
+  (
+    all.sum(i => @outcomes[i].band.overshoot(other[i])),
+    all.sum(i => max(holdings[i].units + @adjustments[i] - other[i], 0)),
+  )
+}
+
+// Wherever the other units have one in holding j that the plan has in i, it's i that's the more
+// underweight without it, or else they tie and i is the earlier.
+pub spec fn Plan.is_fairer_than(self, holdings: [Holding], amount: Int, other: [Units]) -> Bool {
+  holdings.size == other.size == @outcomes.size and every i, kept in @outcomes {
+    every j, denied in @outcomes {
+      if kept.units > other[i] and denied.units < other[j] {
+        (excess(holdings, amount, holdings[i], kept.units - 1), i)
+          < (excess(holdings, amount, holdings[j], denied.units), j)
+      }
+    }
+  }
 }
 
 // How far these units are over the holding's target, multiplied by the total weight.

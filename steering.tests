@@ -94,6 +94,14 @@ test "the most underweight relieve a holding that's over its band" {
     == [Transfer { from: 0, to: 1, units: 2 }, Transfer { from: 0, to: 2, units: 8 }]
 }
 
+test "of two equal holdings that could give or take a unit, the earlier ends with it" {
+  expect plan([holding(11, 1, 5), holding(11, 1, 5), holding(8, 1, 1)], 0).transfers
+    == [Transfer { from: 1, to: 2, units: 1 }]
+
+  expect plan([holding(9, 1, 5), holding(9, 1, 5), holding(12, 1, 1)], 0).transfers
+    == [Transfer { from: 2, to: 0, units: 1 }]
+}
+
 test "an odd unit isn't moved for the sake of rounding" {
   expect plan([holding(33, 1), holding(33, 1), holding(34, 1)], 0).transfers.is_empty()
 }

@@ -19,8 +19,9 @@ proof fn same_measures(
 
   require proposal.transfers.sum(transfer => transfer.units)
     == transfers.units_moved(adjusted, final)
-  require rebalancing.is_as_good(midway, final, other)
-  claim proposal.is_as_good_as(holdings, other)
+  claim proposal.cost() == (rebalancing.overshoot(midway, final), rebalancing.moved(midway, final))
+  claim proposal.cost_of(holdings, other)
+    == (rebalancing.overshoot(midway, other), rebalancing.moved(midway, other))
 
   all = range_list(0, holdings.size)
   prove rebalancing.overshoot(midway, final)
@@ -30,6 +31,35 @@ proof fn same_measures(
   prove rebalancing.moved(midway, final) == transfers.units_moved(adjusted, final)
   prove rebalancing.moved(midway, other)
     == all.sum(i => max(holdings[i].units + proposal.adjustments[i] - other[i], 0))
+}
+
+proof fn same_fairness(
+  holdings: [Holding],
+  amount: Int,
+  proposal: Plan,
+  start: [Position],
+  midway: [Position],
+  final: [Units],
+  other: [Units],
+) {
+  require is_located(holdings, amount, start), rebalancing.is_fairer(midway, final, other)
+  require holdings.size == midway.size == proposal.outcomes.size
+  require every i in 0..holdings.size {
+    midway[i].target == start[i].target and proposal.outcomes[i].units == final[i]
+  }
+
+  claim proposal.is_fairer_than(holdings, amount, other)
+
+  prove every i in 0..holdings.size {
+    every j in 0..holdings.size {
+      if final[i] > other[i] and final[j] < other[j] {
+        (excess(holdings, amount, holdings[i], final[i] - 1), i)
+          < (excess(holdings, amount, holdings[j], final[j]), j)
+      }
+    }
+  } by {
+    ahead_by_excess(holdings, amount, start, i, final[i] - 1, j, final[j])
+  }
 }
 
 spec fn is_located(holdings: [Holding], amount: Int, start: [Position]) -> Bool {
