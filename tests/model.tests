@@ -1,9 +1,27 @@
-// Compares plans with a slow model, which hands out one unit at a time and then tries every
-// arrangement of the units. It uses only the package's data types.
+// Compares plans with a slow model, which hands out one unit at a time and then moves one at a
+// time. For small plans, that's checked by trying every arrangement of the units. The model uses
+// only the package's data types.
 import sim
 import steering { Holding, Plan }
 
-data Model { holdings: List<Holding>, total: Int, total_weight: Int }
+data Model { holdings: List<Holding>, total: Int, total_weight: Int, bands: List<Band> = [] }
+
+// The least and the most units that are in a band.
+type Band = (Int, Int)
+
+// Costs are compared from the left. They're the units outside the bands, the units moved, the
+// square of the drift, and last how late in the list the units are.
+type Cost = (Int, Int, Int, Int)
+
+fn Model.new(holdings: [Holding], amount: Int) -> Model {
+  model = Model {
+    holdings,
+    total: holdings.sum(holding => holding.units) + amount,
+    total_weight: holdings.sum(holding => holding.weight),
+  }
+
+  Model { ..model, bands: up_to(holdings.size).map(i => model.find_band(i)) }
+}
 
 // How far these units are over holding i's target, multiplied by the total weight.
 fn Model.excess(self, i: Int, units: Int) -> Int {
@@ -21,17 +39,23 @@ fn Model.is_in_band(self, i: Int, units: Int) -> Bool {
   units <= @total and (distance <= allowed or distance < F64(@total_weight))
 }
 
-fn Model.band(self, i: Int) -> List<Int> {
-  up_to(@total + 1).filter(units => @is_in_band(i, units))
+fn Model.find_band(self, i: Int) -> Band {
+  allowed = up_to(@total + 1).filter(units => @is_in_band(i, units))
+  (allowed.first() else panic("a band is empty"), allowed[allowed.size - 1])
 }
 
 fn Model.overshoot(self, i: Int, units: Int) -> Int {
-  @band(i).map(allowed => (allowed - units).abs()).min() else panic("a band is empty")
+  (low, high) = @bands[i]
+  (units - units.clamp(low, high)).abs()
+}
+
+fn Model.unlocked(self) -> List<Int> {
+  up_to(@holdings.size).filter(i => not @holdings[i].is_locked)
 }
 
 fn Model.adjusted(self, amount: Int) -> List<Int> {
   var units: List<Int> = @holdings.map(holding => holding.units)
-  unlocked = up_to(units.size).filter(i => not @holdings[i].is_locked)
+  unlocked = @unlocked()
   for _ in 0..amount {
     neediest = unlocked.min_by(i => {
       is_full = @overshoot(i, units[i] + 1) > @overshoot(i, units[i])
@@ -53,14 +77,40 @@ fn Model.adjusted(self, amount: Int) -> List<Int> {
   units
 }
 
-// The best arrangement is the least outside the bands, then moves the least, then drifts the least.
-fn Model.cost(self, before: [Int], after: [Int]) -> (Int, Int, Int) {
+fn Model.cost(self, before: [Int], after: [Int]) -> Cost {
   all = up_to(before.size)
   (
     all.sum(i => @overshoot(i, after[i])),
     all.sum(i => max(before[i] - after[i], 0)),
     all.sum(i => @excess(i, after[i]).pow(2)),
+    all.sum(i => i * after[i]),
   )
+}
+
+// What it costs for holding i to end with one more than these units.
+fn Model.cost_of_one_more(self, before: [Int], i: Int, units: Int) -> Cost {
+  (
+    @overshoot(i, units + 1) - @overshoot(i, units),
+    if units < before[i] { -1 } else { 0 },
+    @excess(i, units + 1).pow(2) - @excess(i, units).pow(2),
+    i,
+  )
+}
+
+// Moves the costliest unit to where it would cost the least, until that saves nothing.
+fn Model.rebalanced(self, before: [Int]) -> List<Int> {
+  var units = copy before
+  unlocked = @unlocked()
+  loop {
+    givers = unlocked.filter(i => units[i] > 0)
+    from = givers.max_by(i => @cost_of_one_more(before, i, units[i] - 1)) else return units
+    to = unlocked.min_by(i => @cost_of_one_more(before, i, units[i])) else return units
+    saved = @cost_of_one_more(before, from, units[from] - 1)
+    if saved <= @cost_of_one_more(before, to, units[to]) { return units }
+
+    units[from] -= 1
+    units[to] += 1
+  }
 }
 
 fn Model.arrangements(self) -> List<List<Int>> {
@@ -79,27 +129,23 @@ fn Model.arrangements(self) -> List<List<Int>> {
 
 fn up_to(end: Int) -> List<Int> { List.filled_by(end, i => i) }
 
-fn check(holdings: [Holding], amount: Int) {
-  model = Model {
-    holdings,
-    total: holdings.sum(holding => holding.units) + amount,
-    total_weight: holdings.sum(holding => holding.weight),
-  }
+type Search = unit_by_unit | exhaustive
 
+fn check(holdings: [Holding], amount: Int, search: Search) {
   unlocked = holdings.filter(holding => not holding.is_locked)
   available = unlocked.sum(holding => holding.units)
-  if model.total_weight == 0 {
+  if holdings.all(holding => holding.weight == 0) {
     expect steering.plan(holdings, amount) fails :no_weight
   } else if available + amount < 0 {
     expect steering.plan(holdings, amount) fails :not_enough(most) and most == available
   } else if amount > 0 and unlocked.is_empty() {
     expect steering.plan(holdings, amount) fails :all_locked
   } else {
-    compare(steering.plan(holdings, amount), model, amount)
+    compare(steering.plan(holdings, amount), Model(holdings, amount), amount, search)
   }
 }
 
-fn compare(plan: Plan, model: Model, amount: Int) {
+fn compare(plan: Plan, model: Model, amount: Int, search: Search) {
   adjusted = model.adjusted(amount)
   expect plan.adjustments == up_to(adjusted.size).map(i => adjusted[i] - model.holdings[i].units)
 
@@ -110,17 +156,20 @@ fn compare(plan: Plan, model: Model, amount: Int) {
     expect final[transfer.from] >= 0
   }
 
-  arrangements = model.arrangements()
-  best = arrangements.map(units => model.cost(adjusted, units)).min() else panic("no arrangement")
-  expect arrangements.has(final) and model.cost(adjusted, final) == best
-  expect plan.transfers.sum(transfer => transfer.units) == best.1
-  expect plan.is_within_bands() == (best.0 == 0)
+  expect final == model.rebalanced(adjusted)
+  if search is :exhaustive {
+    expect model.arrangements().min_by(units => model.cost(adjusted, units)) == final
+  }
+
+  (overshoot, moved, _, _) = model.cost(adjusted, final)
+  expect plan.transfers.sum(transfer => transfer.units) == moved
+  expect plan.is_within_bands() == (overshoot == 0)
   expect plan.is_within_bands() or model.holdings.any(holding => holding.is_locked)
 
   for i, outcome in plan.outcomes {
     expect outcome.units == final[i]
     expect outcome.drift == model.excess(i, final[i]) / model.total_weight
-    expect outcome.band.low == model.band(i).first() and outcome.band.high == model.band(i).last()
+    expect outcome.band.low == model.bands[i].0 and outcome.band.high == model.bands[i].1
   }
 }
 
@@ -141,7 +190,30 @@ fn drawn_holding() -> Holding {
 type SmallAmount = Int where -12 <= it <= 12
 
 test "plans agree with the model" (amount: SmallAmount) {
-  check(List.filled_by(1 + Sim.below(4), _ => drawn_holding()), amount)
+  check(List.filled_by(1 + Sim.below(4), _ => drawn_holding()), amount, :exhaustive)
+}
+
+// Few weights and round numbers make for ties, and bands of mixed widths for a choice of givers.
+fn drawn_larger_holding(step: Int, may_lock: Bool) -> Holding {
+  Holding {
+    units: Sim.below(120 / step) * step,
+    weight: Sim.below(4),
+    tolerance: match Sim.below(3) {
+      0 => :units(Sim.below(60))
+      1 => :of_total(Sim.below(1000))
+      else => :of_target(Sim.below(10_001))
+    },
+    is_locked: may_lock and Sim.below(3) == 0,
+  }
+}
+
+type LargerAmount = Int where -300 <= it <= 300
+
+test "plans for up to 24 holdings agree with the model" (amount: LargerAmount) {
+  step = sim.one_of([1, 30])
+  may_lock = Sim.below(2) == 0
+  holdings = List.filled_by(5 + Sim.below(20), _ => drawn_larger_holding(step, may_lock))
+  check(holdings, amount, :unit_by_unit)
 }
 
 test "every small mix of three holdings agrees with the model" {
@@ -151,7 +223,7 @@ test "every small mix of three holdings agrees with the model" {
     Holding { units: each(0, 1, 5), weight: 3, tolerance: :units(2) },
   ]
 
-  for amount in -4..=4 { check(holdings, amount) }
+  for amount in -4..=4 { check(holdings, amount, :exhaustive) }
 }
 
 test "after a plan is carried out, there's nothing more to transfer" (
