@@ -61,7 +61,7 @@ These hold for every call of `plan`:
 - It returns a plan unless one of the four cases above applies. It never panics or runs forever.
 - A failure is the case that applies, or the first of them. After `:not_enough(available)`, a withdrawal of up to that many succeeds, and any larger one fails.
 - The adjustments add up to exactly the amount. An addition takes from no holding, and a withdrawal adds to none.
-- The transfers lead exactly to the outcomes, and no holding both sends and receives.
+- The transfers lead exactly to the outcomes, and no holding both sends and receives. If there are any, there are fewer of them than holdings that they change.
 - No holding goes negative at any point, and a locked one is never adjusted or part of a transfer.
 - An addition is shared as if one unit at a time went to the most underweight unlocked holding. One that's at or above the top of its band is passed over until they all are, and after that one with no weight is passed over unless none has a weight.
 - A withdrawal is shared as if one unit at a time came from the most overweight unlocked holding that has any. One that's at or below the bottom of its band is passed over until they all are.
@@ -77,4 +77,4 @@ These hold for every call of `plan`:
 
 ## What's only tested
 Small plans are compared with a model that hands out one unit at a time, and tries every arrangement. That, and examples, are all that check:
-- which giver is paired with which taker, and that there are fewer transfers than holdings that they change
+- which giver is paired with which taker

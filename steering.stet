@@ -115,6 +115,11 @@ pub fn plan(holdings: [Holding], amount: Int) -> Plan fails Problem {
     result.transfers.is_empty()
   }
 
+  claim if succeeds and not result.transfers.is_empty() {
+    result.transfers.size < range_list(0, holdings.size)
+      .count(i => result.outcomes[i].units != holdings[i].units + result.adjustments[i])
+  }
+
   // No other transfers end nearer to the bands, and none that end as near move fewer units.
   claim if succeeds {
     every other: List<Units> {
