@@ -22,3 +22,19 @@ test "the demo shows an addition, a transfer and a refusal" {
       refused, as the unlocked holdings only have 900 to withdraw
     """
 }
+
+test "the demo points out a holding that ends outside its band" {
+  stock = [
+    Holding { units: 30, weight: 1, tolerance: :units(10) },
+    Holding { units: 10, weight: 1, tolerance: :units(0), is_locked: true },
+  ]
+
+  var stdout = FakeStdout.new()
+  with Console = edit stdout, Log = FakeLog.new() { print_plan(stock, 2) }
+  expect stdout.out.utf8_lossy().trim_end() == """
+    Receiving 2:
+      add 2 to North
+      North ends with 32 (drift 11, outside its band)
+      South ends with 10 (drift -11, outside its band)
+    """
+}

@@ -1,0 +1,22 @@
+// Checks what the README shows, through the names that a user of the package has.
+import steering { Holding, Transfer }
+
+test "the README's example gives what it says" {
+  disks = [
+    Holding { units: 700, weight: 2, tolerance: :of_total(500) },
+    Holding { units: 50, weight: 1, tolerance: :of_total(500) },
+    Holding { units: 200, weight: 1, tolerance: :of_total(500), is_locked: true },
+  ]
+
+  plan = steering.plan(disks, 50)
+  expect plan.adjustments == [0, 50, 0]
+  expect plan.transfers == [Transfer { from: 0, to: 1, units: 150 }]
+  expect plan.outcomes.map(outcome => outcome.drift) == [50, 0, -50]
+  expect plan.is_within_bands()
+}
+
+test "a number from outside can be checked before it's used" {
+  expect steering.Units.of(-1) is none and steering.Units.of(0) == 0
+  expect steering.BasisPoints.of(each(-1, 10_001)) is none
+  expect steering.BasisPoints.of(0) == 0 and steering.BasisPoints.of(10_000) == 10_000
+}
