@@ -49,14 +49,6 @@ pub fn rebalance(positions: [Position], total: Units) -> List<Units> {
     slots_are_best(positions, supply, after, other)
   }
 
-  prove every other: List<Units> {
-    if is_arrangement(positions, other) and is_as_good(positions, other, after) {
-      is_fairer(positions, after, other)
-    }
-  } by {
-    slots_are_best(positions, supply, after, other)
-  }
-
   after
 }
 

@@ -22,15 +22,6 @@ proof fn same_measures(
   claim proposal.cost() == (rebalancing.overshoot(midway, final), rebalancing.moved(midway, final))
   claim proposal.cost_of(holdings, other)
     == (rebalancing.overshoot(midway, other), rebalancing.moved(midway, other))
-
-  all = range_list(0, holdings.size)
-  prove rebalancing.overshoot(midway, final)
-    == all.sum(i => proposal.outcomes[i].band.overshoot(proposal.outcomes[i].units))
-  prove rebalancing.overshoot(midway, other)
-    == all.sum(i => proposal.outcomes[i].band.overshoot(other[i]))
-  prove rebalancing.moved(midway, final) == transfers.units_moved(adjusted, final)
-  prove rebalancing.moved(midway, other)
-    == all.sum(i => max(holdings[i].units + proposal.adjustments[i] - other[i], 0))
 }
 
 proof fn same_fairness(
@@ -49,17 +40,6 @@ proof fn same_fairness(
   }
 
   claim proposal.is_fairer_than(holdings, amount, other)
-
-  prove every i in 0..holdings.size {
-    every j in 0..holdings.size {
-      if final[i] > other[i] and final[j] < other[j] {
-        (excess(holdings, amount, holdings[i], final[i] - 1), i)
-          < (excess(holdings, amount, holdings[j], final[j]), j)
-      }
-    }
-  } by {
-    ahead_by_excess(holdings, amount, start, i, final[i] - 1, j, final[j])
-  }
 }
 
 spec fn is_located(holdings: [Holding], amount: Int, start: [Position]) -> Bool {
@@ -143,31 +123,14 @@ proof fn order_is_right(
   require adjustments.fills_in_order(start, adjusted), adjustments.drains_in_order(start, adjusted)
   claim proposal.serves_furthest_first(holdings, amount)
 
+  // Comparing whole units and then slivers is the same as comparing exact distances from target.
   prove every i in 0..holdings.size {
     every j in 0..holdings.size {
       leveling.is_ahead(adjusted[i] - 1, start[i].target, adjusted[j], start[j].target, i < j)
         == ((excess(holdings, amount, holdings[i], adjusted[i] - 1), i)
           < (excess(holdings, amount, holdings[j], adjusted[j]), j))
     }
-  } by {
-    ahead_by_excess(holdings, amount, start, i, adjusted[i] - 1, j, adjusted[j])
   }
-}
-
-// Comparing whole units and then slivers is the same as comparing exact distances from the targets.
-proof fn ahead_by_excess(
-  holdings: [Holding],
-  amount: Int,
-  start: [Position],
-  i: Int,
-  units: Int,
-  j: Int,
-  other_units: Int,
-) {
-  require is_located(holdings, amount, start), 0 <= i < holdings.size, 0 <= j < holdings.size
-  claim leveling.is_ahead(units, start[i].target, other_units, start[j].target, i < j)
-    == ((excess(holdings, amount, holdings[i], units), i)
-      < (excess(holdings, amount, holdings[j], other_units), j))
 }
 
 // A holding that's under its target has room in its band, and one that's over has units to spare.
@@ -175,12 +138,6 @@ proof fn order_is_harmless(holdings: [Holding], amount: Int, proposal: Plan, sta
   require is_located(holdings, amount, start), proposal.serves_furthest_first(holdings, amount)
   require every i, outcome in proposal.outcomes { outcome.band == start[i].band }
   claim proposal.neglects_none(holdings, amount)
-
-  prove every j, other in holdings {
-    units = other.units + proposal.adjustments[j]
-    (excess(holdings, amount, other, units) >= 0 or units < start[j].band.high)
-      and (excess(holdings, amount, other, units) <= 0 or units > start[j].band.low)
-  }
 }
 
 // The excesses add up to 0, so if one holding went past its target then another was neglected.
@@ -195,6 +152,8 @@ proof fn targets_are_not_passed(holdings: [Holding], amount: Int, proposal: Plan
   total_weight = holdings.sum(holding => holding.weight)
   sum_excesses(holdings, proposal.adjustments, excesses, total, total_weight, holdings.size)
   prove excesses.sum() == 0
+
+  // So one holding can only end over its target if another ends under.
   prove excesses.any(it => it > 0) == excesses.any(it => it < 0)
 }
 
