@@ -57,24 +57,46 @@ A locked holding never changes, but counts toward the total. That can put the ba
 If several apply, `:no_weight` comes first, then `:too_large` for the holdings as they are, then `:not_enough` or `:all_locked`.
 
 ## What's proved
-These hold for every call of `plan`:
-- It returns a plan unless one of the four cases above applies. It never panics or runs forever.
-- A failure is the case that applies, or the first of them. After `:not_enough(available)`, a withdrawal of up to that many succeeds, and any larger one fails.
+These hold for every call of `plan`, with any number of holdings and any amounts.
+
+**Failures**
+- It returns a plan unless one of the four cases above applies, and then fails with the first that does. It never panics or runs forever.
+- After `:not_enough(available)`, a withdrawal of up to that many from the same holdings succeeds, and any larger one fails.
+
+**Units and locks**
 - The adjustments add up to exactly the amount. An addition takes from no holding, and a withdrawal adds to none.
-- The transfers lead exactly to the outcomes, and no holding both sends and receives. If there are any, there are fewer of them than holdings that they change.
+- The transfers lead exactly to the outcomes, and no holding both sends and receives.
 - No holding goes negative at any point, and a locked one is never adjusted or part of a transfer.
-- An addition is shared as if one unit at a time went to the most underweight unlocked holding. One that's at or above the top of its band is passed over until they all are, and after that one with no weight is passed over unless none has a weight.
+
+**Who is served first**
+- An addition is shared as if one unit at a time went to the most underweight unlocked holding. One that's at or above the top of its band is passed over until they all are. After that, one with no weight is passed over if another unlocked holding has a weight.
 - A withdrawal is shared as if one unit at a time came from the most overweight unlocked holding that has any. One that's at or below the bottom of its band is passed over until they all are.
-- Where either is a tie, the earlier holding ends with the odd unit.
+- In a tie, the earlier holding ends with the odd unit.
 - Whatever the bands are, an addition never leaves an unlocked holding under its target while it gives a unit to one that's less underweight. If nothing is locked, it takes no holding a whole unit past its target. A withdrawal does the reverse.
+
+**Transfers**
 - If the adjustments leave everything within its band, there are no transfers.
-- Given those adjustments, no other transfers leave fewer units outside the bands, and none that do as well move fewer units.
-- Of all the transfers that do as well, the plan's take from the most overweight holdings and give to the most underweight. In a tie, the earlier holding ends with the odd unit.
-- The transfers take no holding out of its band, or further outside it.
 - If nothing is locked, every holding ends within its band.
+- Given the adjustments, no other transfers leave fewer units outside the bands, and none that do as well move fewer units.
+- Of all the transfers that are as good on both counts, the plan's take from the most overweight holdings and give to the most underweight. In a tie, the earlier holding ends with the odd unit.
+- The transfers take no holding out of its band, or further outside it.
+- If there are any, there are fewer transfers than holdings that they change.
+
+**The report**
 - `is_within_bands()` is true exactly when every holding ends within its tolerance, or less than a unit from its target.
 - Each outcome's band and drift are the ones that the weights and tolerances give.
 
+## Where the proofs stop
+- The transfers are the smallest for the plan's own adjustments. Other adjustments might need fewer (see NOTES.md).
+- The units moved are the fewest possible, but the number of transfers may not be.
+- The proofs assume that memory doesn't run out, and say nothing about time.
+
+## What's checked at run time
+That units and weights aren't negative, and that basis points are from 0 to 10,000, is checked as your code builds each `Holding`.
+
 ## What's only tested
-Small plans are compared with a model that hands out one unit at a time, and tries every arrangement. That, and examples, are all that check:
-- which giver is paired with which taker
+- Which giver is paired with which taker, and the order of the transfers. How much each holding sends or receives is proved.
+- The wording of each failure, the demo and the example above.
+- That a million holdings can be planned for, which test/million.stet runs and times.
+
+As a check on the claims themselves, plans for up to 24 holdings have to match a model that hands out and moves one unit at a time, ties included. For up to four holdings, they also have to be the best of every arrangement.
