@@ -30,6 +30,18 @@ test "of two equal holdings, the earlier ends with the odd unit" {
   expect plan([holding(5, 1), holding(5, 1)], -1).adjustments == [0, -1]
 }
 
+test "of two equally underweight holdings, one that's under its band is filled first" {
+  // The targets are 5 each.
+  result = plan([holding(4, 1, 1), holding(4, 1), holding(6, 1, 1)], 1)
+  expect result.transfers == [] and result.adjustments == [0, 1, 0]
+}
+
+test "of two equally overweight holdings, one that's over its band is drained first" {
+  // The targets are 5 each.
+  result = plan([holding(6, 1), holding(6, 1, 1), holding(4, 1, 1)], -1)
+  expect result.transfers == [] and result.adjustments == [-1, 0, 0]
+}
+
 test "the plan gives the drift that remains" {
   result = plan([holding(10, 1, 30), holding(70, 1, 30)], 20)
   band = Band { low: 20, high: 80 }
