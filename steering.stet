@@ -138,6 +138,18 @@ pub fn plan(holdings: [Holding], amount: Int) -> Plan fails Problem {
     }
   }
 
+  // No other adjustments that keep to the order would cost less, however they settled its ties.
+  claim if succeeds {
+    every rival: List<Units> {
+      every other: List<Units> {
+        if result.could_adjust_to(holdings, amount, rival)
+            and is_reachable(holdings, amount, other) {
+          result.cost() <= result.cost_between(rival, other)
+        }
+      }
+    }
+  }
+
   // No holding is taken out of its band, or further outside it, for another's sake.
   claim if succeeds {
     every i, outcome in result.outcomes {
@@ -341,6 +353,31 @@ pub spec fn Plan.cost_of(self, holdings: [Holding], other: [Units]) -> (Int, Int
     all.sum(i => @outcomes[i].band.overshoot(other[i])),
     all.sum(i => max(holdings[i].units + @adjustments[i] - other[i], 0)),
   )
+}
+
+// The least that it would cost to go from one set of units to another.
+pub spec fn Plan.cost_between(self, before: [Units], after: [Units]) -> (Int, Int) {
+  if not (before.size == after.size == @outcomes.size) { return (-1, -1) }
+  all = range_list(0, before.size)
+  (all.sum(i => @outcomes[i].band.overshoot(after[i])), all.sum(i => max(before[i] - after[i], 0)))
+}
+
+// Whether the amount alone could lead to the rival's units, and keep to the order as well as the
+// plan does. Wherever the rival has a unit in holding j that the plan's adjustments have in i, j is
+// at least as underweight without it.
+pub spec fn Plan.could_adjust_to(self, holdings: [Holding], amount: Int, rival: [Units]) -> Bool {
+  holdings.size == @adjustments.size
+    and is_reachable(holdings, amount, rival)
+    and (every i, holding in holdings {
+      if amount > 0 { rival[i] >= holding.units } else { rival[i] <= holding.units }
+    })
+    and every i, denied in holdings {
+      every j, kept in holdings {
+        if rival[i] < denied.units + @adjustments[i] and rival[j] > kept.units + @adjustments[j] {
+          excess(holdings, amount, kept, rival[j] - 1) <= excess(holdings, amount, denied, rival[i])
+        }
+      }
+    }
 }
 
 // Wherever the other units have one in holding j that the plan has in i, it's i that's the more

@@ -226,6 +226,20 @@ test "every small mix of three holdings agrees with the model" {
   for amount in -4..=4 { check(holdings, amount, :exhaustive) }
 }
 
+fn units_moved(holdings: [Holding], amount: Int) -> Int? {
+  plan = steering.plan(holdings, amount) catch _ { return none }
+  plan.transfers.sum(transfer => transfer.units)
+}
+
+type FewHoldings = Int where 2 <= it <= 6
+
+test "as many units are moved if the list is reversed" (count: FewHoldings) {
+  holdings = List.filled_by(count, _ => drawn_holding())
+  for amount in -12..=12 {
+    expect units_moved(holdings, amount) == units_moved(holdings.reversed(), amount)
+  }
+}
+
 test "after a plan is carried out, there's nothing more to transfer" (
   holdings: List<Holding>,
   amount: Int,
