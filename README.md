@@ -71,13 +71,13 @@ These hold for every call of `plan`, with any number of holdings and any amounts
 **Who is served first**
 - An addition is shared as if one unit at a time went to the most underweight unlocked holding. One that's at or above the top of its band is passed over until they all are. After that, one with no weight is passed over if another unlocked holding has a weight.
 - A withdrawal is shared as if one unit at a time came from the most overweight unlocked holding that has any. One that's at or below the bottom of its band is passed over until they all are.
-- In a tie, the earlier holding ends with the odd unit.
+- In a tie, an addition goes to a holding that's under its band, and a withdrawal comes from one that's over. If that doesn't settle it, the earlier holding ends with the odd unit.
 - Whatever the bands are, an addition never leaves an unlocked holding under its target while it gives a unit to one that's less underweight. If nothing is locked, it takes no holding a whole unit past its target. A withdrawal does the reverse.
 
 **Transfers**
 - If the adjustments leave everything within its band, there are no transfers.
 - If nothing is locked, every holding ends within its band.
-- Given the adjustments, no other transfers leave fewer units outside the bands, and none that do as well move fewer units.
+- Given the adjustments, no other transfers leave fewer units outside the bands, and none that do as well move fewer units. Nor would any if a tie in the adjustments were settled another way.
 - Of all the transfers that are as good on both counts, the plan's take from the most overweight holdings and give to the most underweight. In a tie, the earlier holding ends with the odd unit.
 - The transfers take no holding out of its band, or further outside it.
 - If there are any, there are fewer transfers than holdings that they change.
@@ -87,7 +87,7 @@ These hold for every call of `plan`, with any number of holdings and any amounts
 - Each outcome's band and drift are the ones that the weights and tolerances give.
 
 ## Where the proofs stop
-- The transfers are the smallest for the plan's own adjustments. Other adjustments might need fewer (see NOTES.md).
+- The transfers are the smallest for adjustments that serve the furthest from target first. Adjustments that broke that order might need fewer (see NOTES.md).
 - The units moved are the fewest possible, but the number of transfers may not be.
 - The proofs assume that memory doesn't run out, and say nothing about time.
 

@@ -40,8 +40,10 @@ pub fn withdraw(positions: [Position], total: Units) -> List<Units> {
   share_out(positions.map(overdrain), total)
 }
 
+// In a tie, a holding that's under its band is filled first, since that can save a transfer.
 fn fill_to_band(position: Position) -> Slot {
-  position.slot(position.units, max(position.units, position.band.high))
+  slot = position.slot(position.units, max(position.units, position.band.high))
+  Slot { ..slot, enough: position.band.low }
 }
 
 fn overfill(position: Position, spares_weightless: Bool) -> Slot {
@@ -50,8 +52,10 @@ fn overfill(position: Position, spares_weightless: Bool) -> Slot {
   position.slot(full, if is_spared { full } else { Int.max_value() })
 }
 
+// In a tie, a holding that's over its band is drained first, since that can save a transfer.
 fn drain_to_band(position: Position) -> Slot {
-  position.slot(min(position.units, position.band.low), position.units)
+  slot = position.slot(min(position.units, position.band.low), position.units)
+  Slot { ..slot, enough: position.band.high }
 }
 
 fn overdrain(position: Position) -> Slot {
@@ -75,8 +79,9 @@ pub spec fn fills_in_order(positions: [Position], units: [Units]) -> Bool {
       if units[i] > filled.units and not other.is_locked {
         lead = fill_stage(other.band, other.has_weight, units[j])
           - fill_stage(filled.band, filled.has_weight, units[i] - 1)
+        wins_tie = (units[i] - 1 >= filled.band.low, i) < (units[j] >= other.band.low, j)
         lead > 0
-          or (lead == 0 and is_ahead(units[i] - 1, filled.target, units[j], other.target, i < j))
+          or (lead == 0 and is_ahead(units[i] - 1, filled.target, units[j], other.target, wins_tie))
       }
     }
   }
@@ -88,8 +93,10 @@ pub spec fn drains_in_order(positions: [Position], units: [Units]) -> Bool {
     every j, other in positions {
       if units[i] < drained.units and not other.is_locked and units[j] > 0 {
         lead = drain_stage(other.band, units[j]) - drain_stage(drained.band, units[i] + 1)
+        wins_tie = (units[j] > other.band.high, j) < (units[i] + 1 > drained.band.high, i)
         lead > 0
-          or (lead == 0 and is_ahead(units[j] - 1, other.target, units[i], drained.target, j < i))
+          or (lead == 0
+            and is_ahead(units[j] - 1, other.target, units[i], drained.target, wins_tie))
       }
     }
   }

@@ -6,9 +6,10 @@
 
 import ./targets { Target, Units }
 
-pub data Slot { least: Units, most: Units, target: Target } where least <= most
+pub data Slot { least: Units, most: Units, target: Target, enough: Units = 0 } where least <= most
 
-// Returns the units for each slot. Of two that are equally underweight, the earlier gets a unit.
+// Returns the units for each slot. Of two that are equally underweight, a unit goes to one that
+// doesn't yet have enough, and then to the earlier.
 pub fn share_out(slots: [Slot], total: Units) -> List<Units> {
   proved require slots.sum(slot => slot.least) <= total <= slots.sum(slot => slot.most)
   claim result.size == slots.size and result.sum() == total
@@ -16,23 +17,25 @@ pub fn share_out(slots: [Slot], total: Units) -> List<Units> {
   claim every i in 0..slots.size {
     every j in 0..slots.size {
       if result[i] > slots[i].least and result[j] < slots[j].most {
-        is_ahead(result[i] - 1, slots[i].target, result[j], slots[j].target, i < j)
+        wins_tie = (result[i] - 1 >= slots[i].enough, i) < (result[j] >= slots[j].enough, j)
+        is_ahead(result[i] - 1, slots[i].target, result[j], slots[j].target, wins_tie)
       }
     }
   }
 
   // Whole units settle all but the last unit of each slot.
   columns =
-    slots.map(slot => Column { least: slot.least, most: slot.most, mark: slot.target.whole })
+    slots.map(slot => Column { least: slot.least, most: slot.most, mark: u64(slot.target.whole) })
   level = find_level(columns, total)
   settled = columns.map(column => column.at(level))
 
-  // Those last units go to the targets with the most slivers.
+  // Those last units go to the targets with the most slivers. Not having enough counts for half a
+  // sliver, so it only settles a tie.
   spare = total - settled.sum()
   last_units = List.filled_by(slots.size, i => Column {
     least: 0,
     most: columns[i].at(level + 1) - settled[i],
-    mark: slots[i].target.slivers,
+    mark: 2 * u64(slots[i].target.slivers) + (if settled[i] < slots[i].enough { 1 } else { 0 }),
   })
 
   extras = fill(last_units, spare)
@@ -57,10 +60,10 @@ pub spec fn is_ahead(
 }
 
 // At level 0 a column stands at its mark, and it rises and falls with the level, within its limits.
-data Column { least: Units, most: Units, mark: Units } where least <= most
+data Column { least: Units, most: Units, mark: u64 } where least <= most
 
 // Wide enough to take any column from its least to its most.
-type Level = i128 where -(1 << 63) <= it <= 1 << 63
+type Level = i128 where -(1 << 64) <= it <= 1 << 63
 
 fn Column.at(self, level: Level) -> Units { Int((level + @mark).clamp(@least, @most)) }
 

@@ -15,6 +15,13 @@ test "an odd unit goes to the larger fraction, and then to the earlier slot" {
   expect share_out([slot(3, 1), slot(3, 2), slot(3, 2)], 10) == [3, 4, 3]
 }
 
+test "not having enough settles a tie, but doesn't outweigh one sliver" {
+  slivers = each(1, Int.max_value())
+  lacking = Slot { ..slot(3, slivers), enough: 4 }
+  expect share_out([slot(3, slivers), lacking], 7) == [3, 4]
+  expect share_out([Slot { ..slot(3, slivers - 1), enough: 4 }, slot(3, slivers)], 7) == [3, 4]
+}
+
 test "no slots share out nothing" { expect share_out([], 0).is_empty() }
 
 test "the largest numbers don't overflow" {

@@ -41,6 +41,9 @@ pub fn rebalance(positions: [Position], total: Units) -> List<Units> {
     }
   }
 
+  claim overshoot(positions, result) + moved(positions, result)
+    <= max(total_burden(positions, :under), total_burden(positions, :over))
+
   supply = supply_of(positions, total)
   after = share_out(positions.map(position => slot_for(position, supply)), total)
   prove every other: List<Units> {
@@ -49,6 +52,7 @@ pub fn rebalance(positions: [Position], total: Units) -> List<Units> {
     slots_are_best(positions, supply, after, other)
   }
 
+  proof only_the_burden_moves(positions, supply, after, positions.size)
   after
 }
 
@@ -127,4 +131,19 @@ pub spec fn overshoot(positions: [Position], units: [Units]) -> Int {
 
 pub spec fn moved(positions: [Position], units: [Units]) -> Int {
   range_list(0, min(positions.size, units.size)).sum(i => max(positions[i].units - units[i], 0))
+}
+
+pub type Side = under | over
+
+// The units that have to be moved or left outside the band, to deal with one side of it.
+pub spec fn burden(position: Position, units: Int, side: Side) -> Int {
+  if position.is_locked { return position.band.overshoot(units) }
+  match side {
+    :under => max(position.band.low - units, 0)
+    :over => max(units - position.band.high, 0)
+  }
+}
+
+pub spec fn total_burden(positions: [Position], side: Side) -> Int {
+  positions.sum(position => burden(position, position.units, side))
 }

@@ -3,7 +3,7 @@
 
 pub module
 
-part proofs/steering
+part proofs/steering, proofs/ties
 
 import ./adjustments { drain_stage, fill_stage }
 import ./leveling
@@ -237,6 +237,7 @@ pub fn plan(holdings: [Holding], amount: Int) -> Plan fails Problem {
   proof verdict_is_true(holdings, amount, proposal)
   proof order_is_right(holdings, amount, proposal, start, adjusted)
   proof order_is_harmless(holdings, amount, proposal, start)
+  proof no_rival_costs_less(holdings, amount, proposal, midway, adjusted, final)
   prove if holdings.all(holding => not holding.is_locked) {
     proposal.stops_at_targets(holdings, amount)
   } by {
@@ -417,24 +418,29 @@ pub spec fn Plan.reports_truly(self, holdings: [Holding], amount: Int) -> Bool {
 }
 
 // Whether the adjustments are those that you'd get by serving one unit at a time, in order of
-// stage, then distance from target, then index. The last unit that a holding i got, or gave, comes
-// before the next one of any unlocked holding j.
+// stage and then distance from target. In a tie, one that's outside its band is first, and then the
+// index decides. The last unit that a holding i got, or gave, comes before the next one of any
+// unlocked holding j.
 pub spec fn Plan.serves_furthest_first(self, holdings: [Holding], amount: Int) -> Bool {
   holdings.size == @outcomes.size == @adjustments.size and every i, served in holdings {
     every j, other in holdings {
+      band = @outcomes[i].band
+      other_band = @outcomes[j].band
       units = served.units + @adjustments[i]
       other_units = other.units + @adjustments[j]
       other_excess = excess(holdings, amount, other, other_units)
       if other.is_locked {
         true
       } else if @adjustments[i] > 0 {
-        stage = fill_stage(@outcomes[i].band, served.weight > 0, units - 1)
-        other_stage = fill_stage(@outcomes[j].band, other.weight > 0, other_units)
-        (stage, excess(holdings, amount, served, units - 1), i) < (other_stage, other_excess, j)
+        stage = fill_stage(band, served.weight > 0, units - 1)
+        other_stage = fill_stage(other_band, other.weight > 0, other_units)
+        (stage, excess(holdings, amount, served, units - 1), units - 1 >= band.low, i)
+          < (other_stage, other_excess, other_units >= other_band.low, j)
       } else if @adjustments[i] < 0 and other_units > 0 {
-        stage = drain_stage(@outcomes[i].band, units + 1)
-        other_stage = drain_stage(@outcomes[j].band, other_units)
-        (stage, -excess(holdings, amount, served, units + 1), -i) < (other_stage, -other_excess, -j)
+        stage = drain_stage(band, units + 1)
+        other_stage = drain_stage(other_band, other_units)
+        (stage, -excess(holdings, amount, served, units + 1), units + 1 <= band.high, -i)
+          < (other_stage, -other_excess, other_units <= other_band.high, -j)
       } else {
         true
       }

@@ -92,3 +92,24 @@ spec fn is_on_slopes(
   is_above_slopes(supply, more_units, more_overshoot, more_moved)
     and is_above_slopes(supply, -more_units, -more_overshoot, -more_moved)
 }
+
+proof fn only_the_burden_moves(positions: [Position], supply: Supply, units: [Units], count: Int) {
+  require 0 <= count <= positions.size == units.size
+  require every i, position in positions {
+    slot_for(position, supply).least <= units[i] <= slot_for(position, supply).most
+  }
+
+  decreases count
+
+  spec gained = units[..count].sum() - positions[..count].sum(position => position.units)
+  spec spent = range_list(0, count).sum(i => positions[i].band.overshoot(units[i]))
+    + range_list(0, count).sum(i => max(positions[i].units - units[i], 0))
+
+  claim if supply is :scarce | :short {
+    spent + gained == total_burden(positions[..count], :under)
+  } else {
+    spent == total_burden(positions[..count], :over)
+  }
+
+  if count > 0 { only_the_burden_moves(positions, supply, units, count - 1) }
+}

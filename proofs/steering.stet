@@ -126,9 +126,12 @@ proof fn order_is_right(
   // Comparing whole units and then slivers is the same as comparing exact distances from target.
   prove every i in 0..holdings.size {
     every j in 0..holdings.size {
-      leveling.is_ahead(adjusted[i] - 1, start[i].target, adjusted[j], start[j].target, i < j)
-        == ((excess(holdings, amount, holdings[i], adjusted[i] - 1), i)
-          < (excess(holdings, amount, holdings[j], adjusted[j]), j))
+      last = excess(holdings, amount, holdings[i], adjusted[i] - 1)
+      next = excess(holdings, amount, holdings[j], adjusted[j])
+      leveling.is_ahead(adjusted[i] - 1, start[i].target, adjusted[j], start[j].target, true)
+          == (last <= next)
+        and leveling.is_ahead(adjusted[i] - 1, start[i].target, adjusted[j], start[j].target, false)
+          == (last < next)
     }
   }
 }

@@ -58,8 +58,9 @@ fn Model.adjusted(self, amount: Int) -> List<Int> {
   unlocked = @unlocked()
   for _ in 0..amount {
     neediest = unlocked.min_by(i => {
-      is_full = @overshoot(i, units[i] + 1) > @overshoot(i, units[i])
-      (is_full, is_full and @holdings[i].weight == 0, @excess(i, units[i]), i)
+      harm = @overshoot(i, units[i] + 1) - @overshoot(i, units[i])
+      is_full = harm > 0
+      (is_full, is_full and @holdings[i].weight == 0, @excess(i, units[i]), harm, i)
     })
 
     units[neediest else panic("every holding is locked")] += 1
@@ -67,8 +68,9 @@ fn Model.adjusted(self, amount: Int) -> List<Int> {
 
   for _ in 0..-amount {
     fullest = unlocked.filter(i => units[i] > 0).max_by(i => {
-      can_spare = @overshoot(i, units[i] - 1) <= @overshoot(i, units[i])
-      (can_spare, @excess(i, units[i]), i)
+      relief = @overshoot(i, units[i]) - @overshoot(i, units[i] - 1)
+      can_spare = relief >= 0
+      (can_spare, @excess(i, units[i]), relief, i)
     })
 
     units[fullest else panic("there's nothing left")] -= 1
