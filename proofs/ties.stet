@@ -35,9 +35,6 @@ proof fn no_rival_costs_less(
       }
     }
   } by {
-    prove rebalancing.is_arrangement(midway, rival)
-    prove rebalancing.is_arrangement(midway, other)
-    prove rebalancing.is_as_good(midway, final, other)
     same_measures(holdings, proposal, midway, adjusted, final, other)
     ties_favor_the_bands(holdings, amount, proposal, midway, rival)
     rival_pays_the_burden(midway, rival, other, :under)
