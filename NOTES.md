@@ -16,4 +16,3 @@
 
 ## Other rules
 - A band never reaches below 0 or above the total.
-- Holdings that give are paired with those that take in the order of the list.

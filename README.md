@@ -81,6 +81,7 @@ These hold for every call of `plan`, with any number of holdings and any amounts
 - Of all the transfers that are as good on both counts, the plan's take from the most overweight holdings and give to the most underweight. In a tie, the earlier holding ends with the odd unit.
 - The transfers take no holding out of its band, or further outside it.
 - If there are any, there are fewer transfers than holdings that they change.
+- Holdings that give are paired with those that take in the order of the list.
 
 **The report**
 - `is_within_bands()` is true exactly when every holding ends within its tolerance, or less than a unit from its target.
@@ -95,7 +96,6 @@ These hold for every call of `plan`, with any number of holdings and any amounts
 That units and weights aren't negative, and that basis points are from 0 to 10,000, is checked as your code builds each `Holding`.
 
 ## What's only tested
-- Which giver is paired with which taker, and the order of the transfers. How much each holding sends or receives is proved.
 - The wording of each failure, the demo and the example above.
 - That a million holdings can be planned for, which test/million.stet runs and times.
 

@@ -120,6 +120,8 @@ pub fn plan(holdings: [Holding], amount: Int) -> Plan fails Problem {
       .count(i => result.outcomes[i].units != holdings[i].units + result.adjustments[i])
   }
 
+  claim if succeeds { transfers.are_in_order(result.transfers) }
+
   // No other transfers end nearer to the bands, and none that end as near move fewer units.
   claim if succeeds {
     every other: List<Units> {

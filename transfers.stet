@@ -24,6 +24,7 @@ pub fn between(before: [Units], after: [Units]) -> List<Transfer> {
   claim result.sum(transfer => transfer.units) == units_moved(before, after)
   claim if before == after { result.is_empty() }
   claim result.is_empty() or result.size < count_changed(before, after)
+  claim are_in_order(result)
 
   var transfers = List<Transfer>(), current = copy before, from = 0, to = 0
   while from < current.size and to < current.size {
@@ -53,6 +54,9 @@ pub fn between(before: [Units], after: [Units]) -> List<Transfer> {
 
     invariant transfers.sum(transfer => transfer.units) == units_moved(before, current)
     invariant if before == after { transfers.is_empty() }
+
+    invariant every transfer in transfers { transfer.from <= from and transfer.to <= to }
+    invariant are_in_order(transfers)
 
     // Each transfer settles at least one holding, and the last settles two.
     invariant transfers.size + count_changed(current, after) <= count_changed(before, after)
@@ -87,6 +91,12 @@ pub spec fn sent(transfers: [Transfer], holding: Int) -> Int {
 
 pub spec fn received(transfers: [Transfer], holding: Int) -> Int {
   transfers.sum(transfer => if transfer.to == holding { transfer.units } else { 0 })
+}
+
+pub spec fn are_in_order(transfers: [Transfer]) -> Bool {
+  every i in 1..transfers.size {
+    transfers[i - 1].from <= transfers[i].from and transfers[i - 1].to <= transfers[i].to
+  }
 }
 
 // The units that have to leave a holding, to get from one arrangement to another.
