@@ -89,7 +89,7 @@ These hold for every call of `plan`, with any number of holdings and any amounts
 
 ## Where the proofs stop
 - The transfers are the smallest for adjustments that serve the furthest from target first. Adjustments that broke that order might need fewer (see NOTES.md).
-- The units moved are the fewest possible, but the number of transfers may not be.
+- The units moved are the fewest possible, but the number of transfers may not be. Giving 5 and 3 to holdings that need 3 and 5 takes three, where two would do.
 - The proofs assume that memory doesn't run out, and say nothing about time.
 
 ## What's checked at run time
