@@ -181,6 +181,18 @@ pub fn plan(holdings: [Holding], amount: Int) -> Plan fails Problem {
     result.stops_at_targets(holdings, amount)
   }
 
+  // A holding that's being retired gets nothing in a step that leaves room in another's band.
+  claim if succeeds { result.spares_weightless(holdings) }
+
+  // With no tolerance, it gets nothing at all while another could take it.
+  claim if succeeds and holdings.any(holding => holding.weight > 0 and not holding.is_locked) {
+    every i, holding in holdings {
+      if holding.weight == 0 and holding.tolerance is :units(0) {
+        result.adjustments[i] <= 0 and received(result.transfers, i) == 0
+      }
+    }
+  }
+
   total_weight = Units.of(holdings.sum(holding => i128(holding.weight))) else fail :too_large
   if total_weight == 0 { fail :no_weight }
   total = total_after(holdings, amount)
@@ -463,6 +475,20 @@ pub spec fn Plan.neglects_none(self, holdings: [Holding], amount: Int) -> Bool {
         excess(holdings, amount, served, units + 1) >= other_excess
       } else {
         true
+      }
+    }
+  }
+}
+
+// Whether the adjustments, and then the transfers, only give to a holding with no weight if they
+// leave every unlocked one that has a weight at the top of its band, or above.
+pub spec fn Plan.spares_weightless(self, holdings: [Holding]) -> Bool {
+  holdings.size == @outcomes.size == @adjustments.size and every i, retired in holdings {
+    every j, other in holdings {
+      if retired.weight == 0 and other.weight > 0 and not other.is_locked {
+        top = @outcomes[j].band.high
+        (@adjustments[i] <= 0 or other.units + @adjustments[j] >= top)
+          and (received(@transfers, i) == 0 or @outcomes[j].units >= top)
       }
     }
   }

@@ -9,9 +9,10 @@ data Model { holdings: List<Holding>, total: Int, total_weight: Int, bands: List
 // The least and the most units that are in a band.
 type Band = (Int, Int)
 
-// Costs are compared from the left. They're the units outside the bands, the units moved, the
-// square of the drift, and last how late in the list the units are.
-type Cost = (Int, Int, Int, Int)
+// Costs are compared from the left. They're the units outside the bands, the units moved, those
+// moved to a holding with no weight, the square of the drift, and last how late in the list the
+// units are.
+type Cost = (Int, Int, Int, Int, Int)
 
 fn Model.new(holdings: [Holding], amount: Int) -> Model {
   model = Model {
@@ -60,7 +61,7 @@ fn Model.adjusted(self, amount: Int) -> List<Int> {
     neediest = unlocked.min_by(i => {
       harm = @overshoot(i, units[i] + 1) - @overshoot(i, units[i])
       is_full = harm > 0
-      (is_full, is_full and @holdings[i].weight == 0, @excess(i, units[i]), harm, i)
+      (is_full, @holdings[i].weight == 0, @excess(i, units[i]), harm, i)
     })
 
     units[neediest else panic("every holding is locked")] += 1
@@ -84,6 +85,7 @@ fn Model.cost(self, before: [Int], after: [Int]) -> Cost {
   (
     all.sum(i => @overshoot(i, after[i])),
     all.sum(i => max(before[i] - after[i], 0)),
+    all.sum(i => if @holdings[i].weight == 0 { max(after[i] - before[i], 0) } else { 0 }),
     all.sum(i => @excess(i, after[i]).pow(2)),
     all.sum(i => i * after[i]),
   )
@@ -94,6 +96,7 @@ fn Model.cost_of_one_more(self, before: [Int], i: Int, units: Int) -> Cost {
   (
     @overshoot(i, units + 1) - @overshoot(i, units),
     if units < before[i] { -1 } else { 0 },
+    if units >= before[i] and @holdings[i].weight == 0 { 1 } else { 0 },
     @excess(i, units + 1).pow(2) - @excess(i, units).pow(2),
     i,
   )
@@ -163,7 +166,7 @@ fn compare(plan: Plan, model: Model, amount: Int, search: Search) {
     expect model.arrangements().min_by(units => model.cost(adjusted, units)) == final
   }
 
-  (overshoot, moved, _, _) = model.cost(adjusted, final)
+  (overshoot, moved, _, _, _) = model.cost(adjusted, final)
   expect plan.transfers.sum(transfer => transfer.units) == moved
   expect plan.is_within_bands() == (overshoot == 0)
   expect plan.is_within_bands() or model.holdings.any(holding => holding.is_locked)
@@ -216,6 +219,20 @@ test "plans for up to 24 holdings agree with the model" (amount: LargerAmount) {
   may_lock = Sim.below(2) == 0
   holdings = List.filled_by(5 + Sim.below(20), _ => drawn_larger_holding(step, may_lock))
   check(holdings, amount, :unit_by_unit)
+}
+
+// A lock that's under its target leaves the others more than theirs, which is when a holding with
+// no weight is in line for some.
+test "plans that retire a holding beside a lock agree with the model" (amount: SmallAmount) {
+  holdings = [
+    Holding { ..drawn_holding(), units: Sim.below(3), weight: 1 + Sim.below(3), is_locked: true },
+    Holding { units: Sim.below(3), weight: 0, tolerance: :units(Sim.below(6)) },
+    Holding { units: Sim.below(8), weight: Sim.below(3), tolerance: :units(Sim.below(8)) },
+    Holding { units: Sim.below(12), weight: 1, tolerance: :units(Sim.below(3)) },
+  ]
+
+  check(holdings, amount, :exhaustive)
+  check(holdings.reversed(), 0, :exhaustive)
 }
 
 test "every small mix of three holdings agrees with the model" {
