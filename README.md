@@ -40,6 +40,14 @@ Units can't be split, so a holding that's less than one unit from its target is 
 
 A locked holding never changes, but counts toward the total. That can put the bands out of reach. The plan then leaves as few units outside them as it can, and `is_within_bands()` is false. To have the others share their units as if a holding didn't exist, leave it out of the list.
 
+A weight of 0 means that the holding is being retired. An addition goes to the unlocked holdings in these stages, each only once those before it can take no more:
+1. those with a weight, up to the top of their bands
+2. those with no weight, up to the top of theirs
+3. those with a weight, past their bands
+4. those with no weight, past their bands
+
+Transfers also give to a holding with no weight only once every unlocked holding with a weight has reached the top of its band. With a tolerance of `:units(0)`, it's given nothing while any unlocked holding has a weight. It isn't drained any sooner than another holding that's as far over its target, so it may keep what its band allows.
+
 ## What you get
 | Field of the `Plan` | What it holds |
 |-|-|
@@ -69,7 +77,7 @@ These hold for every call of `plan`, with any number of holdings and any amounts
 - No holding goes negative at any point, and a locked one is never adjusted or part of a transfer.
 
 **Who is served first**
-- An addition is shared as if one unit at a time went to the most underweight unlocked holding. One that's at or above the top of its band is passed over until they all are. After that, one with no weight is passed over if another unlocked holding has a weight.
+- An addition is shared as if one unit at a time went to the most underweight unlocked holding, in the first of the four stages above that can take it.
 - A withdrawal is shared as if one unit at a time came from the most overweight unlocked holding that has any. One that's at or below the bottom of its band is passed over until they all are.
 - In a tie, an addition goes to a holding that's under its band, and a withdrawal comes from one that's over. If that doesn't settle it, the earlier holding ends with the odd unit.
 - Whatever the bands are, an addition never leaves an unlocked holding under its target while it gives a unit to one that's less underweight. If nothing is locked, it takes no holding a whole unit past its target. A withdrawal does the reverse.
@@ -78,10 +86,14 @@ These hold for every call of `plan`, with any number of holdings and any amounts
 - If the adjustments leave everything within its band, there are no transfers.
 - If nothing is locked, every holding ends within its band.
 - Given the adjustments, no other transfers leave fewer units outside the bands, and none that do as well move fewer units. Nor would any if a tie in the adjustments were settled another way.
-- Of all the transfers that are as good on both counts, the plan's take from the most overweight holdings and give to the most underweight. In a tie, the earlier holding ends with the odd unit.
+- Of all the transfers that are as good on both counts, the plan's take from the most overweight holdings and give to the most underweight, except that they give to those with no weight last. In a tie, the earlier holding ends with the odd unit.
 - The transfers take no holding out of its band, or further outside it.
 - If there are any, there are fewer transfers than holdings that they change.
 - Holdings that give are paired with those that take in the order of the list.
+
+**Holdings with no weight**
+- One gets no unit from the adjustments, or from the transfers, if that step leaves an unlocked holding with a weight below the top of its band.
+- With a tolerance of `:units(0)`, it gets no unit at all while any unlocked holding has a weight.
 
 **The report**
 - `is_within_bands()` is true exactly when every holding ends within its tolerance, or less than a unit from its target.

@@ -2,6 +2,7 @@
 
 import ./leveling { Slot, is_ahead, share_out }
 import ./positions { Position }
+import ./retiring { share_out_sparing }
 import ./targets { Band, Units }
 
 // Returns each holding's units once they've been raised to this total.
@@ -16,11 +17,11 @@ pub fn add(positions: [Position], total: Units) -> List<Units> {
   claim fills_in_order(positions, result)
 
   within_bands = positions.map(fill_to_band)
-  if within_bands.sum(slot => i128(slot.most)) >= total { return share_out(within_bands, total) }
+  if within_bands.sum(slot => i128(slot.most)) >= total {
+    return share_out_sparing(positions, within_bands, total)
+  }
 
-  // A holding with no weight is meant to be emptied, so it's the last resort for an overflow.
-  spares_weightless = positions.any(position => position.has_weight and not position.is_locked)
-  share_out(positions.map(position => overfill(position, spares_weightless)), total)
+  share_out_sparing(positions, positions.map(overfill), total)
 }
 
 // Returns each holding's units once they've been lowered to this total.
@@ -46,10 +47,8 @@ fn fill_to_band(position: Position) -> Slot {
   Slot { ..slot, enough: position.band.low }
 }
 
-fn overfill(position: Position, spares_weightless: Bool) -> Slot {
-  full = max(position.units, position.band.high)
-  is_spared = spares_weightless and not position.has_weight
-  position.slot(full, if is_spared { full } else { Int.max_value() })
+fn overfill(position: Position) -> Slot {
+  position.slot(max(position.units, position.band.high), Int.max_value())
 }
 
 // In a tie, a holding that's over its band is drained first, since that can save a transfer.
@@ -62,9 +61,9 @@ fn overdrain(position: Position) -> Slot {
   position.slot(0, min(position.units, position.band.low))
 }
 
-// An addition fills the bands, then the holdings that have a weight, and then the rest.
+// An addition fills the bands and then goes past them. Each time, those with a weight are first.
 pub spec fn fill_stage(band: Band, has_weight: Bool, units: Int) -> Int {
-  if units < band.high { 0 } else if has_weight { 1 } else { 2 }
+  (if units < band.high { 0 } else { 2 }) + (if has_weight { 0 } else { 1 })
 }
 
 // A withdrawal takes what the bands can spare, and then the rest.

@@ -13,10 +13,12 @@ pub data Holding {
 }
 
 pub data Position { units: Units, target: Target, band: Band, has_weight: Bool, is_locked: Bool }
+  where has_weight or band.low == 0
 
 pub fn locate(holdings: [Holding], total: Units, total_weight: Units) -> List<Position> {
   proved require total_weight == holdings.sum(holding => holding.weight) and total_weight > 0
   claim result.size == holdings.size
+  claim result.sum(position => position.units) == holdings.sum(holding => holding.units)
   claim every i, holding in holdings {
     result[i].units == holding.units
       and result[i].is_locked == holding.is_locked

@@ -2,12 +2,13 @@
 //
 // Each holding that's outside its band has to move to the nearer edge. That usually frees more
 // units than it needs, or fewer, and the difference is made up by the holdings that are furthest
-// from their targets. Nothing else moves.
+// from their targets, though one with no weight is the last to take any. Nothing else moves.
 
 part proofs/rebalancing
 
-import ./leveling { Slot, is_ahead, share_out }
+import ./leveling { Slot, is_ahead }
 import ./positions { Position }
+import ./retiring { is_refill, share_out_sparing }
 import ./targets { Units }
 
 // Returns each holding's units after the smallest move that brings them all within their bands, or
@@ -41,11 +42,12 @@ pub fn rebalance(positions: [Position], total: Units) -> List<Units> {
     }
   }
 
+  claim refills_last(positions, result)
   claim overshoot(positions, result) + moved(positions, result)
     <= max(total_burden(positions, :under), total_burden(positions, :over))
 
   supply = supply_of(positions, total)
-  after = share_out(positions.map(position => slot_for(position, supply)), total)
+  after = share_out_sparing(positions, positions.map(position => slot_for(position, supply)), total)
   prove every other: List<Units> {
     if is_arrangement(positions, other) { is_as_good(positions, after, other) }
   } by {
@@ -115,11 +117,28 @@ pub spec fn is_as_good(positions: [Position], units: [Units], other: [Units]) ->
 }
 
 // Wherever the other arrangement has a unit in holding j and not in i, it's i that needs it more.
+// A unit that refills a holding with no weight is needed less than any that doesn't.
 pub spec fn is_fairer(positions: [Position], units: [Units], other: [Units]) -> Bool {
   positions.size == units.size == other.size and every i in 0..units.size {
     every j in 0..units.size {
       if units[i] > other[i] and units[j] < other[j] {
-        is_ahead(units[i] - 1, positions[i].target, units[j], positions[j].target, i < j)
+        refills = is_refill(positions[i], units[i] - 1)
+        if refills == is_refill(positions[j], units[j]) {
+          is_ahead(units[i] - 1, positions[i].target, units[j], positions[j].target, i < j)
+        } else {
+          not refills
+        }
+      }
+    }
+  }
+}
+
+// A holding with no weight only gains if every unlocked one with a weight ends with a full band.
+pub spec fn refills_last(positions: [Position], units: [Units]) -> Bool {
+  positions.size == units.size and every i, retired in positions {
+    every j, other in positions {
+      if is_refill(retired, units[i] - 1) and other.has_weight and not other.is_locked {
+        units[j] >= other.band.high
       }
     }
   }

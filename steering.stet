@@ -130,7 +130,7 @@ pub fn plan(holdings: [Holding], amount: Int) -> Plan fails Problem {
   }
 
   // Of all those that do as well, these give to the most underweight and take from the most
-  // overweight.
+  // overweight, except that they give to a holding with no weight last.
   claim if succeeds {
     every other: List<Units> {
       if is_reachable(holdings, amount, other)
@@ -240,7 +240,7 @@ pub fn plan(holdings: [Holding], amount: Int) -> Plan fails Problem {
   }
 
   prove if holdings.all(holding => not holding.is_locked) { proposal.is_within_bands() } by {
-    bands_can_be_met(holdings, amount, start)
+    bands_can_be_met(holdings, amount, start, midway)
     prove rebalancing.has_room(midway, total)
     prove midway.all(position => not position.is_locked)
     prove every i in 0..start.size { start[i].band.has(final[i]) }
@@ -251,6 +251,8 @@ pub fn plan(holdings: [Holding], amount: Int) -> Plan fails Problem {
   proof verdict_is_true(holdings, amount, proposal)
   proof order_is_right(holdings, amount, proposal, start, adjusted)
   proof order_is_harmless(holdings, amount, proposal, start)
+  proof weightless_are_spared(holdings, amount, proposal, midway, final)
+  proof no_tolerance_takes_nothing(holdings, amount, proposal)
   proof no_rival_costs_less(holdings, amount, proposal, midway, adjusted, final)
   prove if holdings.all(holding => not holding.is_locked) {
     proposal.stops_at_targets(holdings, amount)
@@ -396,16 +398,21 @@ pub spec fn Plan.could_adjust_to(self, holdings: [Holding], amount: Int, rival: 
 }
 
 // Wherever the other units have one in holding j that the plan has in i, it's i that's the more
-// underweight without it, or else they tie and i is the earlier.
+// underweight without it, or else they tie and i is the earlier. But a unit that's transferred to a
+// holding with no weight comes after any that isn't.
 pub spec fn Plan.is_fairer_than(self, holdings: [Holding], amount: Int, other: [Units]) -> Bool {
-  holdings.size == other.size == @outcomes.size and every i, kept in @outcomes {
-    every j, denied in @outcomes {
-      if kept.units > other[i] and denied.units < other[j] {
-        (excess(holdings, amount, holdings[i], kept.units - 1), i)
-          < (excess(holdings, amount, holdings[j], denied.units), j)
+  holdings.size == other.size == @outcomes.size == @adjustments.size
+    and every i, kept in @outcomes {
+      every j, denied in @outcomes {
+        if kept.units > other[i] and denied.units < other[j] {
+          refills = holdings[i].weight == 0 and kept.units > holdings[i].units + @adjustments[i]
+          would_refill =
+            holdings[j].weight == 0 and denied.units >= holdings[j].units + @adjustments[j]
+          (refills, excess(holdings, amount, holdings[i], kept.units - 1), i)
+            < (would_refill, excess(holdings, amount, holdings[j], denied.units), j)
+        }
       }
     }
-  }
 }
 
 // How far these units are over the holding's target, multiplied by the total weight.

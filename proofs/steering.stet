@@ -34,9 +34,12 @@ proof fn same_fairness(
   other: [Units],
 ) {
   require is_located(holdings, amount, start), rebalancing.is_fairer(midway, final, other)
-  require holdings.size == midway.size == proposal.outcomes.size
+  require holdings.size == midway.size == proposal.outcomes.size == proposal.adjustments.size
   require every i in 0..holdings.size {
-    midway[i].target == start[i].target and proposal.outcomes[i].units == final[i]
+    midway[i].target == start[i].target
+      and midway[i].has_weight == start[i].has_weight
+      and midway[i].units == holdings[i].units + proposal.adjustments[i]
+      and proposal.outcomes[i].units == final[i]
   }
 
   claim proposal.is_fairer_than(holdings, amount, other)
@@ -74,13 +77,17 @@ proof fn verdict_is_true(holdings: [Holding], amount: Int, proposal: Plan) {
 }
 
 // Each band surrounds its target, and the targets add up to the total.
-proof fn bands_can_be_met(holdings: [Holding], amount: Int, start: [Position]) {
-  require is_located(holdings, amount, start)
-  claim rebalancing.has_room(start, holdings.sum(holding => holding.units) + amount)
+proof fn bands_can_be_met(holdings: [Holding], amount: Int, start: [Position], midway: [Position]) {
+  require is_located(holdings, amount, start), midway.size == start.size
+  require every i, position in midway {
+    position.band == start[i].band and position.target == start[i].target
+  }
+
+  claim rebalancing.has_room(midway, holdings.sum(holding => holding.units) + amount)
 
   total = holdings.sum(holding => holding.units) + amount
   total_weight = holdings.sum(holding => holding.weight)
-  surround_first(holdings, start, total, total_weight, holdings.size)
+  surround_first(holdings, midway, total, total_weight, holdings.size)
 }
 
 proof fn surround_first(
@@ -140,7 +147,59 @@ proof fn order_is_right(
 proof fn order_is_harmless(holdings: [Holding], amount: Int, proposal: Plan, start: [Position]) {
   require is_located(holdings, amount, start), proposal.serves_furthest_first(holdings, amount)
   require every i, outcome in proposal.outcomes { outcome.band == start[i].band }
+  require every i, holding in holdings { holding.units + proposal.adjustments[i] >= 0 }
   claim proposal.neglects_none(holdings, amount)
+
+  // One with no weight is never under its target.
+  prove every i, holding in holdings {
+    holding.weight > 0
+      or excess(holdings, amount, holding, holding.units + proposal.adjustments[i]) >= 0
+  }
+}
+
+proof fn weightless_are_spared(
+  holdings: [Holding],
+  amount: Int,
+  proposal: Plan,
+  midway: [Position],
+  final: [Units],
+) {
+  require is_midway(holdings, amount, proposal, midway),
+    proposal.serves_furthest_first(holdings, amount)
+  require rebalancing.refills_last(midway, final)
+  require every i in 0..holdings.size {
+    proposal.outcomes[i].units == final[i]
+      and received(proposal.transfers, i) == max(final[i] - midway[i].units, 0)
+  }
+
+  claim proposal.spares_weightless(holdings)
+}
+
+// With no tolerance its band ends at 0, so any unit that it got would be past its band.
+proof fn no_tolerance_takes_nothing(holdings: [Holding], amount: Int, proposal: Plan) {
+  require proposal.reports_truly(holdings, amount), proposal.serves_furthest_first(holdings, amount)
+  require every i, outcome in proposal.outcomes {
+    adjusted = holdings[i].units + proposal.adjustments[i]
+    adjusted >= 0
+      and outcome.band.overshoot(outcome.units) <= outcome.band.overshoot(adjusted)
+      and received(proposal.transfers, i) == max(outcome.units - adjusted, 0)
+  }
+
+  claim if holdings.any(holding => holding.weight > 0 and not holding.is_locked) {
+    every i, holding in holdings {
+      if holding.weight == 0 and holding.tolerance is :units(0) {
+        proposal.adjustments[i] <= 0 and received(proposal.transfers, i) == 0
+      }
+    }
+  }
+
+  prove every i, holding in holdings {
+    if holding.weight == 0 and holding.tolerance is :units(0) {
+      proposal.outcomes[i].band.high == 0
+    }
+  } by {
+    prove is_tolerated(holdings, amount, holding, proposal.outcomes[i].band.high)
+  }
 }
 
 // The excesses add up to 0, so if one holding went past its target then another was neglected.
