@@ -94,6 +94,7 @@ These hold for every call of `plan`, with any number of holdings and any amounts
 **Holdings with no weight**
 - One gets no unit from the adjustments, or from the transfers, if that step leaves an unlocked holding with a weight below the top of its band.
 - With a tolerance of `:units(0)`, it gets no unit at all while any unlocked holding has a weight.
+- Sparing it costs nothing. If it were given some of what an addition gives the holdings with a weight, no transfers from there would leave fewer units outside the bands, or do as well and move fewer. Nor would transfers that gave it more.
 
 **The report**
 - `is_within_bands()` is true exactly when every holding ends within its tolerance, or less than a unit from its target.

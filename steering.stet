@@ -184,6 +184,18 @@ pub fn plan(holdings: [Holding], amount: Int) -> Plan fails Problem {
   // A holding that's being retired gets nothing in a step that leaves room in another's band.
   claim if succeeds { result.spares_weightless(holdings) }
 
+  // Sparing it is free. No plan that added less to the others, and more to it, would cost less.
+  claim if succeeds {
+    every rival: List<Units> {
+      every other: List<Units> {
+        if result.could_refill_to(holdings, amount, rival)
+            and is_reachable(holdings, amount, other) {
+          result.cost() <= result.cost_between(rival, other)
+        }
+      }
+    }
+  }
+
   // With no tolerance, it gets nothing at all while another could take it.
   claim if succeeds and holdings.any(holding => holding.weight > 0 and not holding.is_locked) {
     every i, holding in holdings {
@@ -394,6 +406,17 @@ pub spec fn Plan.could_adjust_to(self, holdings: [Holding], amount: Int, rival: 
           excess(holdings, amount, kept, rival[j] - 1) <= excess(holdings, amount, denied, rival[i])
         }
       }
+    }
+}
+
+// Whether an addition alone could lead to the rival's units, by giving some of what the plan adds
+// to holdings with no weight instead.
+pub spec fn Plan.could_refill_to(self, holdings: [Holding], amount: Int, rival: [Units]) -> Bool {
+  holdings.size == @adjustments.size
+    and is_reachable(holdings, amount, rival)
+    and every i, holding in holdings {
+      rival[i] >= holding.units
+        and (holding.weight == 0 or rival[i] <= holding.units + @adjustments[i])
     }
 }
 

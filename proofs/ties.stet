@@ -1,6 +1,6 @@
 part of steering
 
-// Why no other way of settling ties would cost less.
+// Why no other way of settling ties would cost less, and nor would refilling a retired holding.
 //
 // What a plan leaves outside the bands and what it moves come to no more than the heavier side's
 // burden. A rival's burden is at least as heavy on each side, and its transfers can't come to less.
@@ -29,17 +29,21 @@ proof fn no_rival_costs_less(
     <= max(rebalancing.total_burden(midway, :under), rebalancing.total_burden(midway, :over))
   claim every rival: List<Units> {
     every other: List<Units> {
-      if proposal.could_adjust_to(holdings, amount, rival)
-          and is_reachable(holdings, amount, other) {
+      if is_rival(holdings, amount, proposal, rival) and is_reachable(holdings, amount, other) {
         proposal.cost() <= proposal.cost_between(rival, other)
       }
     }
   } by {
     same_measures(holdings, proposal, midway, adjusted, final, other)
-    ties_favor_the_bands(holdings, amount, proposal, midway, rival)
+    order_favors_the_bands(holdings, amount, proposal, midway, rival)
     rival_pays_the_burden(midway, rival, other, :under)
     rival_pays_the_burden(midway, rival, other, :over)
   }
+}
+
+spec fn is_rival(holdings: [Holding], amount: Int, proposal: Plan, rival: [Units]) -> Bool {
+  proposal.could_adjust_to(holdings, amount, rival)
+    or proposal.could_refill_to(holdings, amount, rival)
 }
 
 spec fn is_midway(holdings: [Holding], amount: Int, proposal: Plan, midway: [Position]) -> Bool {
@@ -66,7 +70,7 @@ spec fn gains_nothing(midway: [Position], rival: [Units]) -> Bool {
   }
 }
 
-proof fn ties_favor_the_bands(
+proof fn order_favors_the_bands(
   holdings: [Holding],
   amount: Int,
   proposal: Plan,
@@ -75,7 +79,7 @@ proof fn ties_favor_the_bands(
 ) {
   require is_midway(holdings, amount, proposal, midway),
     proposal.serves_furthest_first(holdings, amount)
-  require proposal.could_adjust_to(holdings, amount, rival)
+  require is_rival(holdings, amount, proposal, rival)
   claim gains_nothing(midway, rival)
 }
 
