@@ -1,11 +1,5 @@
 # Notes
 
-## Open questions
-- **Should the bands have a say in who is filled first?** SPEC.md fills the most underweight holdings "and then checks the bands", so while any unlocked holding is under its target, they only settle ties. Where bands differ, an addition may go to a holding that's far under target but within a wide band, while one with a narrow band then needs a transfer. Serving the narrow band first would save that transfer, but break the stated order. With targets of 100, adding 10 to holdings of 70 (±50), 80 (±10) and 140 (±50) fills the first, and then moves 10 from the third to the second. If the third is locked, the first gives up the 10 that it has just been given.
-- **Should they have a say once every unlocked holding has reached its target?** Only a lock can leave more to add by then. They do: a holding at the top of its band is passed over while another has room, even if it's the least overweight, since the unit would only have to be transferred out again. A withdrawal is the reverse.
-- **Is "most underweight" measured in units, or as a fraction of the holding's own target?** In units, as drift is. So one with 880 of its 900 is filled before one with none of its 10.
-- **Do locked holdings count toward the total that's shared out?** They do, so one that's far off target can make it impossible for the others to meet their bands. That isn't a failure: transfers do what they can, and the plan shows what's left. They don't spread the shortage, so with targets of 100 (±10) and 200 locked, holdings of 90 and 10 stay as they are.
-
 ## Rules that must always hold
 1. No unit is made or lost. The adjustments add up to exactly the amount that I add or withdraw, and transfers only move units.
 2. No holding goes negative, at any point in the plan.
@@ -18,3 +12,6 @@
 
 ## Other rules
 - A band never reaches below 0 or above the total.
+- Underweight and overweight are measured in units, as drift is. So a holding with 880 of its 900 is filled before one with none of its 10.
+- The most underweight holding is filled before one that's nearer its target but has a narrower band, even where that costs a transfer. With targets of 100, adding 10 to holdings of 70 (±50), 80 (±10) and 140 (±50) fills the first, and then moves 10 from the third to the second.
+- Transfers don't spread a shortage that a lock causes. With targets of 100 (±10) and 200 locked, holdings of 90 and 10 stay as they are.

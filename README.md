@@ -57,7 +57,7 @@ Transfers also give to a holding with no weight only once every unlocked holding
 
 | `plan` fails with | When |
 |-|-|
-| `:no_weight` | There are no holdings, or every weight is 0. |
+| `:no_weight` | There are no holdings, or every weight is 0, even if the request is to withdraw everything. |
 | `:all_locked` | There's something to add, and every holding is locked. |
 | `:not_enough(available)` | The withdrawal is more than the unlocked holdings have. |
 | `:too_large` | The weights, or the units before or after the change, add up to more than an Int holds. |

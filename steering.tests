@@ -20,6 +20,17 @@ test "a withdrawal drains the most overweight holdings first" {
   expect plan(holdings, -150).adjustments == [-10, -40, -100]
 }
 
+test "underweight is measured in units, and not as a fraction of the target" {
+  // The targets are 900, 10 and 90.
+  expect plan([holding(880, 90), holding(0, 1), holding(110, 9)], 10).adjustments == [10, 0, 0]
+}
+
+test "a narrow band isn't filled out of turn, even to save a transfer" {
+  result = plan([holding(70, 1, 50), holding(80, 1, 10), holding(140, 1, 50)], 10)
+  expect result.adjustments == [10, 0, 0]
+  expect result.transfers == [Transfer { from: 2, to: 1, units: 10 }]
+}
+
 test "targets are shares of the total after the change" {
   expect plan([holding(0, 60), holding(0, 30), holding(0, 10)], 1000).adjustments == [600, 300, 100]
   expect plan([holding(60, 3), holding(40, 2)], -50).adjustments == [-30, -20]
@@ -183,6 +194,10 @@ test "when a lock holds too much, the others give what they can spare" {
   expect not result.is_within_bands()
 }
 
+test "a shortage that a lock causes isn't spread" {
+  expect plan([locked(200, 1, 10), holding(90, 1, 10), holding(10, 1, 10)], 0).transfers.is_empty()
+}
+
 test "when a lock holds too little, the others take what they have room for" {
   result = plan([locked(0, 1), holding(105, 1, 10), holding(195, 1, 10)], 0)
   expect result.transfers == [Transfer { from: 2, to: 1, units: 5 }]
@@ -195,7 +210,7 @@ test "a lock that's outside its band doesn't set off transfers among the rest" {
 
 test "what can't be done is refused" {
   expect plan([], 0) fails :no_weight
-  expect plan([holding(5, 0)], 1) fails :no_weight
+  expect plan([holding(5, 0)], each(1, -5)) fails :no_weight
   expect plan([locked(5, 1)], 1) fails :all_locked
   expect plan([locked(5, 1)], -1) fails :not_enough(0)
   expect plan([locked(5, 1), holding(7, 1)], each(-8, Int.min_value())) fails :not_enough(7)
