@@ -46,7 +46,7 @@ A weight of 0 means that the holding is being retired. An addition goes to the u
 3. those with a weight, past their bands
 4. those with no weight, past their bands
 
-Transfers also give to a holding with no weight only once every unlocked holding with a weight has reached the top of its band. With a tolerance of `:units(0)`, it's given nothing while any unlocked holding has a weight. It isn't drained any sooner than another holding that's as far over its target, so it may keep what its band allows.
+Transfers also give to a holding with no weight only once every unlocked holding with a weight has reached the top of its band. With a tolerance of `:units(0)`, it's given nothing while any unlocked holding has a weight. It gives up units by the same rules as any other holding, so it may keep what its band allows.
 
 ## What you get
 | Field of the `Plan` | What it holds |

@@ -3,7 +3,8 @@
 import ./leveling { Slot }
 import ./targets { Band, Share, Target, Tolerance, Units, surrounds, tolerates }
 
-// Only the ratios between weights matter, so 3 and 2 are the same as 60 and 40.
+// Only the ratios between weights matter, so 3 and 2 are the same as 60 and 40. A weight of 0
+// means that the holding is being retired.
 pub data Holding {
   units: Units,
   weight: Units,
@@ -12,6 +13,7 @@ pub data Holding {
   is_locked: Bool = false,
 }
 
+// With no weight the target is 0, so the band starts there.
 pub data Position { units: Units, target: Target, band: Band, has_weight: Bool, is_locked: Bool }
   where has_weight or band.low == 0
 
