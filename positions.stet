@@ -1,7 +1,7 @@
 // Sets each holding beside its target and its band.
 
 import ./leveling { Slot }
-import ./targets { Band, Share, Target, Tolerance, Units, surrounds, tolerates }
+import ./targets { Band, Limits, Share, Target, Tolerance, Units, surrounds, tolerates }
 
 // Only the ratios between weights matter, so 3 and 2 are the same as 60 and 40. A weight of 0
 // means that the holding is being retired.
@@ -11,6 +11,24 @@ pub data Holding {
   tolerance: Tolerance,
   // A locked holding never changes, but still counts toward the total.
   is_locked: Bool = false,
+  // Its limits are the least that it should keep, and the most that it can hold. It may start
+  // outside them.
+  reserve: Units = 0,
+  capacity: Units? = none,
+}
+
+internal fn Holding.limits(self) -> Limits {
+  Limits { reserve: @reserve, capacity: @capacity else Int.max_value() }
+}
+
+// The most that could be withdrawn from it.
+internal fn Holding.available(self) -> Units {
+  if @is_locked { 0 } else { max(@units - @reserve, 0) }
+}
+
+// The most that could be added to it.
+internal fn Holding.room(self) -> Units {
+  if @is_locked { 0 } else { max(@limits().capacity - @units, 0) }
 }
 
 // With no weight the target is 0, so the band starts there.

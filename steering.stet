@@ -33,6 +33,8 @@ pub data Outcome {
   // The whole units by which it's over its target. This is negative if it's under.
   drift: Int,
   band: Band,
+  reserve: Units = 0,
+  capacity: Units? = none,
 }
 
 pub fn Outcome.is_within_band(self) -> Bool {
@@ -44,12 +46,22 @@ pub fn Outcome.is_within_band(self) -> Bool {
 // This can only be false if a holding is locked.
 pub fn Plan.is_within_bands(self) -> Bool { @outcomes.all(outcome => outcome.is_within_band()) }
 
+pub fn Outcome.is_within_limits(self) -> Bool {
+  @reserve <= @units <= (@capacity else Int.max_value())
+}
+
+pub fn Plan.is_within_limits(self) -> Bool { @outcomes.all(outcome => outcome.is_within_limits()) }
+
 pub type Problem =
   | no_weight
   | all_locked
   // This holds the most that could be withdrawn.
   | not_enough(Units)
   | too_large
+  // This holds the index of the first such holding.
+  | reserve_above_capacity(Size)
+  // This holds the most that could be added.
+  | no_room(Units)
 
 Problem is Shown {
   fn text(self) -> Text {
@@ -58,6 +70,8 @@ Problem is Shown {
       :all_locked => "nothing can be added, since every holding is locked"
       :not_enough(available) => "the unlocked holdings only have {available} to withdraw"
       :too_large => "the units or the weights add up to more than {Int.max_value()}"
+      :reserve_above_capacity(index) => "holding {index} has a reserve above its capacity"
+      :no_room(room) => "the unlocked holdings only have room for {room} more"
     }
   }
 }
@@ -66,9 +80,7 @@ Problem is Shown {
 pub fn plan(holdings: [Holding], amount: Int) -> Plan fails Problem {
   claim never panics
   claim terminates
-  claim succeeds
-    == (0 < holdings.sum(holding => holding.weight) <= Int.max_value()
-      and can_change(holdings, amount))
+  claim succeeds == (has_targets(holdings) and can_change(holdings, amount))
   claim if fails problem { is_first_problem(holdings, amount, problem) }
   claim if succeeds {
     result.adjustments.size == holdings.size and result.outcomes.size == holdings.size
@@ -169,6 +181,17 @@ pub fn plan(holdings: [Holding], amount: Int) -> Plan fails Problem {
 
   claim if succeeds and holdings.all(holding => not holding.is_locked) { result.is_within_bands() }
 
+  claim if succeeds {
+    every i, outcome in result.outcomes {
+      outcome.is_within_limits() == holdings[i].limits().has(outcome.units)
+    }
+  }
+
+  claim if succeeds {
+    result.is_within_limits()
+      == every i, holding in holdings { holding.limits().has(result.outcomes[i].units) }
+  }
+
   claim if succeeds { result.reports_truly(holdings, amount) }
   claim if succeeds { result.serves_furthest_first(holdings, amount) }
 
@@ -205,6 +228,10 @@ pub fn plan(holdings: [Holding], amount: Int) -> Plan fails Problem {
     }
   }
 
+  if holdings.find_where(holding => holding.limits().are_crossed()) is some(index) {
+    fail :reserve_above_capacity(index)
+  }
+
   total_weight = Units.of(holdings.sum(holding => i128(holding.weight))) else fail :too_large
   if total_weight == 0 { fail :no_weight }
   total = total_after(holdings, amount)
@@ -225,7 +252,7 @@ pub fn plan(holdings: [Holding], amount: Int) -> Plan fails Problem {
   proposal = Plan {
     adjustments: changes(holdings, adjusted),
     transfers: transfers.between(adjusted, final),
-    outcomes: outcomes(start, final),
+    outcomes: outcomes(holdings, start, final),
   }
 
   prove every other: List<Units> {
@@ -283,12 +310,18 @@ pub proof fn retry_succeeds(holdings: [Holding], amount: Int, retry: Int) {
   }
 }
 
+// A caller who's told that there's no room can add that many units, and not one more.
+pub proof fn smaller_addition_succeeds(holdings: [Holding], amount: Int, retry: Int) {
+  require 0 <= retry <= Int.max_value()
+  claim if plan(holdings, amount) fails :no_room(most) {
+    (plan(holdings, retry) succeeds) == (retry <= most)
+  }
+}
+
 // Returns what the holdings will add up to, or fails if they can't take or supply the amount.
 fn total_after(holdings: [Holding], amount: Int) -> Units fails Problem {
   claim succeeds == can_change(holdings, amount)
-  claim if fails problem and 0 < holdings.sum(holding => holding.weight) <= Int.max_value() {
-    is_first_problem(holdings, amount, problem)
-  }
+  claim if fails problem and has_targets(holdings) { is_first_problem(holdings, amount, problem) }
 
   claim if succeeds { result == holdings.sum(holding => holding.units) + amount }
   claim if succeeds {
@@ -298,10 +331,13 @@ fn total_after(holdings: [Holding], amount: Int) -> Units fails Problem {
   claim if succeeds and amount > 0 { holdings.any(holding => not holding.is_locked) }
 
   total = Units.of(holdings.sum(holding => i128(holding.units))) else fail :too_large
-  available = holdings.sum(holding => if holding.is_locked { 0 } else { holding.units })
+  available = holdings.sum(holding => holding.available())
   if amount < -available { fail :not_enough(available) }
   if amount > 0 and holdings.all(holding => holding.is_locked) { fail :all_locked }
-  total.checked_add(amount) else fail :too_large
+  after = total.checked_add(amount) else fail :too_large
+  room = holdings.sum(holding => i128(holding.room()))
+  if amount > room { fail :no_room(Int(room)) }
+  after
 }
 
 fn changes(holdings: [Holding], after: [Units]) -> List<Int> {
@@ -313,47 +349,68 @@ fn changes(holdings: [Holding], after: [Units]) -> List<Int> {
   List.filled_by(holdings.size, i => after[i] - holdings[i].units)
 }
 
-fn outcomes(start: [Position], final: [Units]) -> List<Outcome> {
-  require final.size == start.size
+fn outcomes(holdings: [Holding], start: [Position], final: [Units]) -> List<Outcome> {
+  require final.size == start.size == holdings.size
   claim result.size == start.size and result.sum(outcome => outcome.units) == final.sum()
   claim every i, outcome in result {
     outcome.units == final[i]
       and outcome.band == start[i].band
       and outcome.drift == start[i].target.drift(final[i])
+      and outcome.reserve == holdings[i].reserve
+      and outcome.capacity == holdings[i].capacity
   }
 
   List.filled_by(start.size, i => Outcome {
     units: final[i],
     drift: start[i].target.drift(final[i]),
     band: start[i].band,
+    reserve: holdings[i].reserve,
+    capacity: holdings[i].capacity,
   })
 }
 
 // The claims above are written in terms of these definitions.
 
+pub spec fn has_targets(holdings: [Holding]) -> Bool {
+  0 < holdings.sum(holding => holding.weight) <= Int.max_value()
+    and every holding in holdings { holding.reserve <= holding.limits().capacity }
+}
+
 pub spec fn can_change(holdings: [Holding], amount: Int) -> Bool {
-  unlocked = holdings.filter(holding => not holding.is_locked)
   holdings.sum(holding => holding.units) + max(amount, 0) <= Int.max_value()
-    and unlocked.sum(holding => holding.units) + amount >= 0
-    and (amount <= 0 or unlocked.size > 0)
+    and -above_reserves(holdings) <= amount <= below_capacities(holdings)
+}
+
+pub spec fn above_reserves(holdings: [Holding]) -> Int {
+  unlocked = holdings.filter(holding => not holding.is_locked)
+  unlocked.sum(holding => max(holding.units - holding.reserve, 0))
+}
+
+pub spec fn below_capacities(holdings: [Holding]) -> Int {
+  unlocked = holdings.filter(holding => not holding.is_locked)
+  unlocked.sum(holding => max((holding.capacity else Int.max_value()) - holding.units, 0))
 }
 
 // Whether this is what's wrong with the request. If several things are, it's the first one here.
 pub spec fn is_first_problem(holdings: [Holding], amount: Int, problem: Problem) -> Bool {
   total = holdings.sum(holding => holding.units)
   total_weight = holdings.sum(holding => holding.weight)
-  unlocked = holdings.filter(holding => not holding.is_locked)
-  available = unlocked.sum(holding => holding.units)
-  if total_weight == 0 {
+  crossed =
+    holdings.find_where(holding => holding.capacity is some(most) and holding.reserve > most)
+  if crossed is some(first) {
+    problem is :reserve_above_capacity(index) and index == first
+  } else if total_weight == 0 {
     problem is :no_weight
   } else if max(total, total_weight) > Int.max_value() {
     problem is :too_large
-  } else if available + amount < 0 {
-    problem is :not_enough(most) and most == available
-  } else if amount > 0 and unlocked.size == 0 {
+  } else if above_reserves(holdings) + amount < 0 {
+    problem is :not_enough(most) and most == above_reserves(holdings)
+  } else if amount > 0 and holdings.all(holding => holding.is_locked) {
     problem is :all_locked
+  } else if total + amount > Int.max_value() {
+    problem is :too_large
   } else {
-    total + amount > Int.max_value() and problem is :too_large
+    problem is :no_room(most) and most == below_capacities(holdings) and amount > most
   }
 }
 

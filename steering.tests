@@ -237,6 +237,8 @@ test "each refusal explains itself" {
   expect "{Problem.all_locked}" == "nothing can be added, since every holding is locked"
   expect "{Problem.not_enough(7)}" == "the unlocked holdings only have 7 to withdraw"
   expect "{Problem.too_large}" == "the units or the weights add up to more than 9223372036854775807"
+  expect "{Problem.reserve_above_capacity(2)}" == "holding 2 has a reserve above its capacity"
+  expect "{Problem.no_room(7)}" == "the unlocked holdings only have room for 7 more"
 }
 
 test "totals may be as large as an Int, and no larger" {

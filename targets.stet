@@ -13,6 +13,9 @@ pub type Tolerance = units(Units) | of_total(BasisPoints) | of_target(BasisPoint
 // The least and the most that a holding may have without needing a transfer.
 pub data Band { low: Units, high: Units } where low <= high
 
+// No holding can have more than an Int holds, so that stands for having no capacity.
+pub data Limits { reserve: Units = 0, capacity: Units = Int.max_value() }
+
 // The whole units in a target, and the slivers that are left over.
 pub data Target { whole: Units, slivers: Units }
 
@@ -69,6 +72,10 @@ pub fn Target.drift(self, units: Units) -> Int {
 }
 
 pub fn Band.has(self, units: Int) -> Bool { @low <= units <= @high }
+
+pub fn Limits.has(self, units: Int) -> Bool { @reserve <= units <= @capacity }
+
+pub fn Limits.are_crossed(self) -> Bool { @reserve > @capacity }
 
 // Whether the band has the whole numbers on both sides of the target.
 pub spec fn surrounds(band: Band, target: Target) -> Bool {

@@ -1,0 +1,59 @@
+// Plans for holdings that have a reserve or a capacity.
+import steering { Holding, Units }
+
+fn holding(
+  units: Units,
+  tolerance: Units = 0,
+  weight: Units = 1,
+  reserve: Units = 0,
+  capacity: Units? = none,
+) -> Holding {
+  Holding { units, weight, tolerance: :units(tolerance), reserve, capacity }
+}
+
+fn locked(unlocked: Holding) -> Holding { Holding { ..unlocked, is_locked: true } }
+
+test "the first reserve that's above its capacity is refused" {
+  crossed = holding(85, 50, reserve: 95, capacity: 94)
+  expect steering.plan(
+    [holding(60, 50), crossed, holding(140, 50)],
+    15,
+  ) fails :reserve_above_capacity(1)
+  expect steering.plan([holding(60), locked(crossed), crossed], 0) fails :reserve_above_capacity(1)
+  expect steering.plan([holding(0, reserve: 5, capacity: 5)], 5).adjustments == [5]
+}
+
+test "a reserve above its capacity comes before every other failure" {
+  most = Int.max_value()
+  crossed = holding(each(0, most), weight: each(0, 1, most), reserve: 1, capacity: 0)
+  holdings = [Holding { ..crossed, is_locked: each(false, true) }; 2]
+  expect steering.plan(holdings, each(-1, 1)) fails :reserve_above_capacity(0)
+}
+
+test "only what the unlocked holdings have above their reserves can be withdrawn" {
+  holdings = [holding(30, reserve: 10), holding(5, reserve: 50), locked(holding(40))]
+  expect steering.plan(holdings, -21) fails :not_enough(20)
+  expect steering.plan(holdings, -20).adjustments == [-20, 0, 0]
+}
+
+test "only what the unlocked holdings have free below their capacities can be added" {
+  holdings = [holding(130, capacity: 100), holding(80, capacity: 100), locked(holding(0))]
+  expect steering.plan(holdings, 21) fails :no_room(20)
+  expect steering.plan(holdings, 20).adjustments == [0, 20, 0]
+  expect steering.plan([holding(0, capacity: 0)], 1) fails :no_room(0)
+}
+
+test "having no room comes after every other failure" {
+  full = holding(5, capacity: 5)
+  expect steering.plan([Holding { ..full, weight: 0 }], 1) fails :no_weight
+  expect steering.plan([locked(full)], 1) fails :all_locked
+  expect steering.plan([full], Int.max_value()) fails :too_large
+}
+
+test "the plan says which holdings end within their limits" {
+  holdings = [4, 5, 9, 10].map(units => locked(holding(units, reserve: 5, capacity: 9)))
+  plan = steering.plan(holdings, 0)
+  expect plan.outcomes.map(outcome => outcome.is_within_limits()) == [false, true, true, false]
+  expect not plan.is_within_limits()
+  expect steering.plan(holdings[1..3], 0).is_within_limits()
+}
