@@ -1,7 +1,7 @@
 // Sets each holding beside its target and its band.
 
 import ./leveling { Slot }
-import ./targets { Band, Limits, Share, Target, Tolerance, Units, surrounds, tolerates }
+import ./targets { Band, Limits, Rate, Share, Target, Tolerance, Units, surrounds, tolerates }
 
 // Only the ratios between weights matter, so 3 and 2 are the same as 60 and 40. A weight of 0
 // means that the holding is being retired.
@@ -80,6 +80,12 @@ pub fn Position.slot(self, least: Units, most: Units) -> Slot {
   } else {
     Slot { least, most, target: @target }
   }
+}
+
+// Its weight times the rate, raised to its reserve or cut to its capacity. This is in slivers.
+pub spec fn exact_target(holding: Holding, rate: Rate) -> Int {
+  cut = min(holding.weight * rate.units, holding.limits().capacity * rate.weight)
+  max(cut, holding.reserve * rate.weight)
 }
 
 pub spec fn is_target(target: Target, holding: Holding, total: Int, total_weight: Int) -> Bool {

@@ -8,6 +8,7 @@ part proofs/steering, proofs/ties
 import ./adjustments { drain_stage, fill_stage }
 import ./leveling
 import ./positions { Position }
+import ./rates { has_targets }
 import ./rebalancing
 import ./targets
 import ./transfers { received, sent }
@@ -370,11 +371,6 @@ fn outcomes(holdings: [Holding], start: [Position], final: [Units]) -> List<Outc
 }
 
 // The claims above are written in terms of these definitions.
-
-pub spec fn has_targets(holdings: [Holding]) -> Bool {
-  0 < holdings.sum(holding => holding.weight) <= Int.max_value()
-    and every holding in holdings { holding.reserve <= holding.limits().capacity }
-}
 
 pub spec fn can_change(holdings: [Holding], amount: Int) -> Bool {
   holdings.sum(holding => holding.units) + max(amount, 0) <= Int.max_value()

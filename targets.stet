@@ -16,12 +16,21 @@ pub data Band { low: Units, high: Units } where low <= high
 // No holding can have more than an Int holds, so that stands for having no capacity.
 pub data Limits { reserve: Units = 0, capacity: Units = Int.max_value() }
 
+// So many units for so much weight. A sliver is a unit divided by that weight.
+pub data Rate { units: Units, weight: Units } where weight > 0
+
 // The whole units in a target, and the slivers that are left over.
 pub data Target { whole: Units, slivers: Units }
 
 // A holding's share of everything: weight / total_weight of total.
 pub data Share { total: Units, weight: Units, total_weight: Units }
   where weight <= total_weight and total_weight > 0
+
+// The target for this weight, in slivers.
+pub fn Rate.slivers_for(self, weight: Units, limits: Limits) -> i128 {
+  cut = min(i128(weight) * @units, i128(limits.capacity) * @weight)
+  max(cut, i128(limits.reserve) * @weight)
+}
 
 pub fn Share.target(self) -> Target {
   claim result.whole * @total_weight + result.slivers == @total * @weight
