@@ -31,32 +31,47 @@ internal fn Holding.room(self) -> Units {
   if @is_locked { 0 } else { max(@limits().capacity - @units, 0) }
 }
 
-// With no weight the target is 0, so the band starts there.
-pub data Position { units: Units, target: Target, band: Band, has_weight: Bool, is_locked: Bool }
-  where has_weight or band.low == 0
+// With no weight the target is the reserve, so the band starts there.
+pub data Position {
+  units: Units,
+  target: Target,
+  band: Band,
+  limits: Limits,
+  has_weight: Bool,
+  is_locked: Bool,
+}
+  where limits.reserve <= band.low
+    and band.high <= limits.capacity
+    and (has_weight or band.low == limits.reserve)
 
-pub fn locate(holdings: [Holding], total: Units, total_weight: Units) -> List<Position> {
-  proved require total_weight == holdings.sum(holding => holding.weight) and total_weight > 0
+pub fn locate(holdings: [Holding], total: Units, rate: Rate) -> List<Position> {
+  proved require every holding in holdings {
+    holding.reserve <= holding.limits().capacity
+      and exact_target(holding, rate) <= max(total, holding.reserve) * rate.weight
+  }
+
   claim result.size == holdings.size
   claim result.sum(position => position.units) == holdings.sum(holding => holding.units)
   claim every i, holding in holdings {
     result[i].units == holding.units
+      and result[i].limits == holding.limits()
       and result[i].is_locked == holding.is_locked
       and result[i].has_weight == (holding.weight > 0)
   }
 
   claim every i, holding in holdings {
-    is_target(result[i].target, holding, total, total_weight)
-      and is_band(result[i].band, holding, total, total_weight)
+    is_target(result[i].target, holding, rate)
+      and is_band(result[i].band, holding, total, rate)
       and surrounds(result[i].band, result[i].target)
   }
 
   holdings.map(holding => {
-    share = Share { total, weight: holding.weight, total_weight }
+    share = Share { total, weight: holding.weight, rate, limits: holding.limits() }
     Position {
       units: holding.units,
       target: share.target(),
       band: share.band(holding.tolerance),
+      limits: share.limits,
       has_weight: holding.weight > 0,
       is_locked: holding.is_locked,
     }
@@ -88,15 +103,20 @@ pub spec fn exact_target(holding: Holding, rate: Rate) -> Int {
   max(cut, holding.reserve * rate.weight)
 }
 
-pub spec fn is_target(target: Target, holding: Holding, total: Int, total_weight: Int) -> Bool {
-  target.whole * total_weight + target.slivers == total * holding.weight
-    and target.slivers < total_weight
+pub spec fn is_target(target: Target, holding: Holding, rate: Rate) -> Bool {
+  target.whole * rate.weight + target.slivers == exact_target(holding, rate)
+    and target.slivers < rate.weight
 }
 
-// Whether the band has just the units that the holding's tolerance allows, up to the total.
-pub spec fn is_band(band: Band, holding: Holding, total: Int, total_weight: Int) -> Bool {
-  band.high <= total and every units in 0..=total {
-    (band.low <= units <= band.high)
-      == tolerates(holding.tolerance, units, total, holding.weight, total_weight)
+// Whether the holding's limits and its tolerance both allow these units.
+pub spec fn is_tolerated(holding: Holding, total: Int, rate: Rate, units: Int) -> Bool {
+  holding.reserve <= units <= holding.limits().capacity
+    and tolerates(holding.tolerance, units, total, exact_target(holding, rate), rate.weight)
+}
+
+// Whether the band has just the units that are tolerated, up to the total or a larger reserve.
+pub spec fn is_band(band: Band, holding: Holding, total: Int, rate: Rate) -> Bool {
+  band.high <= max(total, holding.reserve) and every units in 0..=max(total, holding.reserve) {
+    (band.low <= units <= band.high) == is_tolerated(holding, total, rate, units)
   }
 }

@@ -7,7 +7,7 @@ part proofs/steering, proofs/ties
 
 import ./adjustments { drain_stage, fill_stage }
 import ./leveling
-import ./positions { Position }
+import ./positions { Position, exact_target, is_tolerated }
 import ./rates { has_targets }
 import ./rebalancing
 import ./targets
@@ -19,6 +19,9 @@ pub type Tolerance = targets.Tolerance
 pub type BasisPoints = targets.BasisPoints
 pub type Band = targets.Band
 pub type Transfer = transfers.Transfer
+
+// Only the claims mention this.
+pub type Rate = targets.Rate
 
 pub data Plan {
   // What to add to each holding, in the order that they were given. A withdrawal's are negative.
@@ -44,7 +47,7 @@ pub fn Outcome.is_within_band(self) -> Bool {
   @band.has(@units)
 }
 
-// This can only be false if a holding is locked.
+// This can only be false if a holding is locked, or the limits keep the targets from adding up.
 pub fn Plan.is_within_bands(self) -> Bool { @outcomes.all(outcome => outcome.is_within_band()) }
 
 pub fn Outcome.is_within_limits(self) -> Bool {
@@ -79,6 +82,9 @@ Problem is Shown {
 
 // Plans how to add the amount to the holdings, or to withdraw it if it's negative.
 pub fn plan(holdings: [Holding], amount: Int) -> Plan fails Problem {
+  spec new_total = holdings.sum(holding => holding.units) + amount
+  spec rate = rate_for(holdings, new_total)
+
   claim never panics
   claim terminates
   claim succeeds == (has_targets(holdings) and can_change(holdings, amount))
@@ -86,6 +92,9 @@ pub fn plan(holdings: [Holding], amount: Int) -> Plan fails Problem {
   claim if succeeds {
     result.adjustments.size == holdings.size and result.outcomes.size == holdings.size
   }
+
+  // The targets that the other claims measure from add up to the total, if the limits let them.
+  claim if succeeds { rates.is_common_rate(holdings, new_total, rate) }
 
   claim if succeeds { result.adjustments.sum() == amount }
   claim if succeeds {
@@ -148,7 +157,7 @@ pub fn plan(holdings: [Holding], amount: Int) -> Plan fails Problem {
     every other: List<Units> {
       if is_reachable(holdings, amount, other)
           and result.cost() == result.cost_of(holdings, other) {
-        result.is_fairer_than(holdings, amount, other)
+        result.is_fairer_than(holdings, rate, other)
       }
     }
   }
@@ -157,7 +166,7 @@ pub fn plan(holdings: [Holding], amount: Int) -> Plan fails Problem {
   claim if succeeds {
     every rival: List<Units> {
       every other: List<Units> {
-        if result.could_adjust_to(holdings, amount, rival)
+        if result.could_adjust_to(holdings, amount, rate, rival)
             and is_reachable(holdings, amount, other) {
           result.cost() <= result.cost_between(rival, other)
         }
@@ -173,14 +182,15 @@ pub fn plan(holdings: [Holding], amount: Int) -> Plan fails Problem {
     }
   }
 
-  // The verdict is the one that the tolerances give, and only a lock can make it false.
+  // The verdict is the one that the tolerances and limits give. Only a lock can make it false, or
+  // limits that keep the targets from adding up.
   claim if succeeds {
     result.is_within_bands() == every i, holding in holdings {
-      is_tolerated(holdings, amount, holding, result.outcomes[i].units)
+      is_tolerated(holding, new_total, rate, result.outcomes[i].units)
     }
   }
 
-  claim if succeeds and holdings.all(holding => not holding.is_locked) { result.is_within_bands() }
+  claim if succeeds and is_unhindered(holdings, new_total, rate) { result.is_within_bands() }
 
   claim if succeeds {
     every i, outcome in result.outcomes {
@@ -193,16 +203,16 @@ pub fn plan(holdings: [Holding], amount: Int) -> Plan fails Problem {
       == every i, holding in holdings { holding.limits().has(result.outcomes[i].units) }
   }
 
-  claim if succeeds { result.reports_truly(holdings, amount) }
-  claim if succeeds { result.serves_furthest_first(holdings, amount) }
+  claim if succeeds { result.reports_truly(holdings, new_total, rate) }
+  claim if succeeds { result.serves_furthest_first(holdings, rate) }
 
   // Whatever the bands are, no holding is left under its target while one that's better off is
   // filled, or left over its target while one that's worse off is drained.
-  claim if succeeds { result.neglects_none(holdings, amount) }
+  claim if succeeds { result.neglects_none(holdings, rate) }
 
-  // Only a lock can make an adjustment take a holding a whole unit past its target.
-  claim if succeeds and holdings.all(holding => not holding.is_locked) {
-    result.stops_at_targets(holdings, amount)
+  // Only such a hindrance can make an adjustment take a holding a whole unit past its target.
+  claim if succeeds and is_unhindered(holdings, new_total, rate) {
+    result.stops_at_targets(holdings, rate)
   }
 
   // A holding that's being retired gets nothing in a step that leaves room in another's band.
@@ -237,7 +247,7 @@ pub fn plan(holdings: [Holding], amount: Int) -> Plan fails Problem {
   if total_weight == 0 { fail :no_weight }
   total = total_after(holdings, amount)
 
-  start = positions.locate(holdings, total, total_weight)
+  start = positions.locate(holdings, total, rates.common_rate(holdings, total))
   adjusted = if amount > 0 {
     adjustments.add(start, total)
   } else {
@@ -269,35 +279,33 @@ pub fn plan(holdings: [Holding], amount: Int) -> Plan fails Problem {
   prove every other: List<Units> {
     if is_reachable(holdings, amount, other)
         and proposal.cost() == proposal.cost_of(holdings, other) {
-      proposal.is_fairer_than(holdings, amount, other)
+      proposal.is_fairer_than(holdings, rate, other)
     }
   } by {
     prove rebalancing.is_arrangement(midway, other)
     same_measures(holdings, proposal, midway, adjusted, final, other)
     prove rebalancing.is_as_good(midway, other, final)
     prove rebalancing.is_fairer(midway, final, other)
-    same_fairness(holdings, amount, proposal, start, midway, final, other)
+    same_fairness(holdings, total, rate, proposal, start, midway, final, other)
   }
 
-  prove if holdings.all(holding => not holding.is_locked) { proposal.is_within_bands() } by {
-    bands_can_be_met(holdings, amount, start, midway)
+  prove if is_unhindered(holdings, total, rate) { proposal.is_within_bands() } by {
+    bands_can_be_met(holdings, total, rate, start, midway)
     prove rebalancing.has_room(midway, total)
     prove midway.all(position => not position.is_locked)
     prove every i in 0..start.size { start[i].band.has(final[i]) }
     prove every outcome in proposal.outcomes { outcome.is_within_band() }
   }
 
-  proof report_is_true(holdings, amount, proposal, start)
-  proof verdict_is_true(holdings, amount, proposal)
-  proof order_is_right(holdings, amount, proposal, start, adjusted)
-  proof order_is_harmless(holdings, amount, proposal, start)
-  proof weightless_are_spared(holdings, amount, proposal, midway, final)
-  proof no_tolerance_takes_nothing(holdings, amount, proposal)
-  proof no_rival_costs_less(holdings, amount, proposal, midway, adjusted, final)
-  prove if holdings.all(holding => not holding.is_locked) {
-    proposal.stops_at_targets(holdings, amount)
-  } by {
-    targets_are_not_passed(holdings, amount, proposal)
+  proof report_is_true(holdings, total, rate, proposal, start)
+  proof verdict_is_true(holdings, total, rate, proposal)
+  proof order_is_right(holdings, total, rate, proposal, start, adjusted)
+  proof order_is_harmless(holdings, total, rate, proposal, start)
+  proof weightless_are_spared(holdings, amount, rate, proposal, midway, final)
+  proof no_tolerance_takes_nothing(holdings, total, rate, proposal)
+  proof no_rival_costs_less(holdings, amount, rate, proposal, midway, adjusted, final)
+  prove if is_unhindered(holdings, total, rate) { proposal.stops_at_targets(holdings, rate) } by {
+    targets_are_not_passed(holdings, amount, rate, proposal)
   }
 
   proposal
@@ -371,6 +379,20 @@ fn outcomes(holdings: [Holding], start: [Position], final: [Units]) -> List<Outc
 }
 
 // The claims above are written in terms of these definitions.
+
+// The rate that a plan's targets come from. It means nothing for a request that's refused.
+pub spec fn rate_for(holdings: [Holding], total: Int) -> Rate {
+  if has_targets(holdings) and 0 <= total <= Int.max_value() {
+    rates.common_rate(holdings, total)
+  } else {
+    Rate { units: 0, weight: 1 }
+  }
+}
+
+// Whether nothing is locked, and the targets add up to the total.
+pub spec fn is_unhindered(holdings: [Holding], total: Int, rate: Rate) -> Bool {
+  holdings.all(holding => not holding.is_locked) and rates.adds_up(holdings, total, rate)
+}
 
 pub spec fn can_change(holdings: [Holding], amount: Int) -> Bool {
   holdings.sum(holding => holding.units) + max(amount, 0) <= Int.max_value()
@@ -447,7 +469,13 @@ pub spec fn Plan.cost_between(self, before: [Units], after: [Units]) -> (Int, In
 // Whether the amount alone could lead to the rival's units, and keep to the order as well as the
 // plan does. Wherever the rival has a unit in holding j that the plan's adjustments have in i, j is
 // at least as underweight without it.
-pub spec fn Plan.could_adjust_to(self, holdings: [Holding], amount: Int, rival: [Units]) -> Bool {
+pub spec fn Plan.could_adjust_to(
+  self,
+  holdings: [Holding],
+  amount: Int,
+  rate: Rate,
+  rival: [Units],
+) -> Bool {
   holdings.size == @adjustments.size
     and is_reachable(holdings, amount, rival)
     and (every i, holding in holdings {
@@ -456,7 +484,7 @@ pub spec fn Plan.could_adjust_to(self, holdings: [Holding], amount: Int, rival: 
     and every i, denied in holdings {
       every j, kept in holdings {
         if rival[i] < denied.units + @adjustments[i] and rival[j] > kept.units + @adjustments[j] {
-          excess(holdings, amount, kept, rival[j] - 1) <= excess(holdings, amount, denied, rival[i])
+          excess(rate, kept, rival[j] - 1) <= excess(rate, denied, rival[i])
         }
       }
     }
@@ -476,7 +504,7 @@ pub spec fn Plan.could_refill_to(self, holdings: [Holding], amount: Int, rival: 
 // Wherever the other units have one in holding j that the plan has in i, it's i that's the more
 // underweight without it, or else they tie and i is the earlier. But a unit that's transferred to a
 // holding with no weight comes after any that isn't.
-pub spec fn Plan.is_fairer_than(self, holdings: [Holding], amount: Int, other: [Units]) -> Bool {
+pub spec fn Plan.is_fairer_than(self, holdings: [Holding], rate: Rate, other: [Units]) -> Bool {
   holdings.size == other.size == @outcomes.size == @adjustments.size
     and every i, kept in @outcomes {
       every j, denied in @outcomes {
@@ -484,33 +512,23 @@ pub spec fn Plan.is_fairer_than(self, holdings: [Holding], amount: Int, other: [
           refills = holdings[i].weight == 0 and kept.units > holdings[i].units + @adjustments[i]
           would_refill =
             holdings[j].weight == 0 and denied.units >= holdings[j].units + @adjustments[j]
-          (refills, excess(holdings, amount, holdings[i], kept.units - 1), i)
-            < (would_refill, excess(holdings, amount, holdings[j], denied.units), j)
+          (refills, excess(rate, holdings[i], kept.units - 1), i)
+            < (would_refill, excess(rate, holdings[j], denied.units), j)
         }
       }
     }
 }
 
-// How far these units are over the holding's target, multiplied by the total weight.
-pub spec fn excess(holdings: [Holding], amount: Int, holding: Holding, units: Int) -> Int {
-  total = holdings.sum(each => each.units) + amount
-  units * holdings.sum(each => each.weight) - total * holding.weight
+// The slivers by which these units are over the holding's target.
+pub spec fn excess(rate: Rate, holding: Holding, units: Int) -> Int {
+  units * rate.weight - exact_target(holding, rate)
 }
 
-// Whether the holding's tolerance allows these units, once the amount has been added.
-pub spec fn is_tolerated(holdings: [Holding], amount: Int, holding: Holding, units: Int) -> Bool {
-  total = holdings.sum(each => each.units) + amount
-  total_weight = holdings.sum(each => each.weight)
-  targets.tolerates(holding.tolerance, units, total, holding.weight, total_weight)
-}
-
-// Whether each outcome's band and drift are those that the weights and tolerances give.
-pub spec fn Plan.reports_truly(self, holdings: [Holding], amount: Int) -> Bool {
-  total = holdings.sum(holding => holding.units) + amount
-  total_weight = holdings.sum(holding => holding.weight)
-  total_weight > 0 and @outcomes.size == holdings.size and every i, outcome in @outcomes {
-    positions.is_band(outcome.band, holdings[i], total, total_weight)
-      and outcome.drift == excess(holdings, amount, holdings[i], outcome.units) / total_weight
+// Whether each outcome's band and drift are those that the targets, tolerances and limits give.
+pub spec fn Plan.reports_truly(self, holdings: [Holding], total: Int, rate: Rate) -> Bool {
+  @outcomes.size == holdings.size and every i, outcome in @outcomes {
+    positions.is_band(outcome.band, holdings[i], total, rate)
+      and outcome.drift == excess(rate, holdings[i], outcome.units) / rate.weight
   }
 }
 
@@ -518,25 +536,25 @@ pub spec fn Plan.reports_truly(self, holdings: [Holding], amount: Int) -> Bool {
 // stage and then distance from target. In a tie, one that's outside its band is first, and then the
 // index decides. The last unit that a holding i got, or gave, comes before the next one of any
 // unlocked holding j.
-pub spec fn Plan.serves_furthest_first(self, holdings: [Holding], amount: Int) -> Bool {
+pub spec fn Plan.serves_furthest_first(self, holdings: [Holding], rate: Rate) -> Bool {
   holdings.size == @outcomes.size == @adjustments.size and every i, served in holdings {
     every j, other in holdings {
       band = @outcomes[i].band
       other_band = @outcomes[j].band
       units = served.units + @adjustments[i]
       other_units = other.units + @adjustments[j]
-      other_excess = excess(holdings, amount, other, other_units)
+      other_excess = excess(rate, other, other_units)
       if other.is_locked {
         true
       } else if @adjustments[i] > 0 {
         stage = fill_stage(band, served.weight > 0, units - 1)
         other_stage = fill_stage(other_band, other.weight > 0, other_units)
-        (stage, excess(holdings, amount, served, units - 1), units - 1 >= band.low, i)
+        (stage, excess(rate, served, units - 1), units - 1 >= band.low, i)
           < (other_stage, other_excess, other_units >= other_band.low, j)
       } else if @adjustments[i] < 0 and other_units > 0 {
         stage = drain_stage(band, units + 1)
         other_stage = drain_stage(other_band, other_units)
-        (stage, -excess(holdings, amount, served, units + 1), units + 1 <= band.high, -i)
+        (stage, -excess(rate, served, units + 1), units + 1 <= band.high, -i)
           < (other_stage, -other_excess, other_units <= other_band.high, -j)
       } else {
         true
@@ -545,17 +563,17 @@ pub spec fn Plan.serves_furthest_first(self, holdings: [Holding], amount: Int) -
   }
 }
 
-pub spec fn Plan.neglects_none(self, holdings: [Holding], amount: Int) -> Bool {
+pub spec fn Plan.neglects_none(self, holdings: [Holding], rate: Rate) -> Bool {
   holdings.size == @adjustments.size and every i, served in holdings {
     every j, other in holdings {
       units = served.units + @adjustments[i]
-      other_excess = excess(holdings, amount, other, other.units + @adjustments[j])
+      other_excess = excess(rate, other, other.units + @adjustments[j])
       if other.is_locked {
         true
       } else if @adjustments[i] > 0 and other_excess < 0 {
-        excess(holdings, amount, served, units - 1) <= other_excess
+        excess(rate, served, units - 1) <= other_excess
       } else if @adjustments[i] < 0 and other_excess > 0 {
-        excess(holdings, amount, served, units + 1) >= other_excess
+        excess(rate, served, units + 1) >= other_excess
       } else {
         true
       }
@@ -579,10 +597,10 @@ pub spec fn Plan.spares_weightless(self, holdings: [Holding]) -> Bool {
 
 // Whether a holding was still under its target before the last unit that it got, or still over it
 // before the last unit that it gave.
-pub spec fn Plan.stops_at_targets(self, holdings: [Holding], amount: Int) -> Bool {
+pub spec fn Plan.stops_at_targets(self, holdings: [Holding], rate: Rate) -> Bool {
   holdings.size == @adjustments.size and every i, holding in holdings {
     units = holding.units + @adjustments[i]
-    (@adjustments[i] <= 0 or excess(holdings, amount, holding, units - 1) < 0)
-      and (@adjustments[i] >= 0 or excess(holdings, amount, holding, units + 1) > 0)
+    (@adjustments[i] <= 0 or excess(rate, holding, units - 1) < 0)
+      and (@adjustments[i] >= 0 or excess(rate, holding, units + 1) > 0)
   }
 }

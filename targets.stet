@@ -1,5 +1,5 @@
 // Works out a holding's target and its band. A target is seldom a whole number, so the arithmetic
-// is done in slivers, which are units divided by the total weight. That keeps it exact.
+// is done in slivers, which are units divided by the rate's weight. That keeps it exact.
 
 pub type Units = Int where it >= 0
 
@@ -16,55 +16,63 @@ pub data Band { low: Units, high: Units } where low <= high
 // No holding can have more than an Int holds, so that stands for having no capacity.
 pub data Limits { reserve: Units = 0, capacity: Units = Int.max_value() }
 
-// So many units for so much weight. A sliver is a unit divided by that weight.
+// So many units for so much weight. With no limits, it's the total over the total weight.
 pub data Rate { units: Units, weight: Units } where weight > 0
 
 // The whole units in a target, and the slivers that are left over.
 pub data Target { whole: Units, slivers: Units }
 
-// A holding's share of everything: weight / total_weight of total.
-pub data Share { total: Units, weight: Units, total_weight: Units }
-  where weight <= total_weight and total_weight > 0
+// A holding's share of the total.
+pub data Share { total: Units, weight: Units, rate: Rate, limits: Limits = Limits {} }
+  where limits.reserve <= limits.capacity
 
 // The target for this weight, in slivers.
-pub fn Rate.slivers_for(self, weight: Units, limits: Limits) -> i128 {
+internal fn Rate.slivers_for(self, weight: Units, limits: Limits) -> i128 {
   cut = min(i128(weight) * @units, i128(limits.capacity) * @weight)
   max(cut, i128(limits.reserve) * @weight)
 }
 
 pub fn Share.target(self) -> Target {
-  claim result.whole * @total_weight + result.slivers == @total * @weight
-  claim result.slivers < @total_weight
+  claim result.whole * @rate.weight + result.slivers == @in_slivers()
+  claim result.slivers < @rate.weight
 
   exact = @in_slivers()
-  Target { whole: Int(exact / @total_weight), slivers: Int(exact % @total_weight) }
+  Target { whole: Int(exact / @rate.weight), slivers: Int(exact % @rate.weight) }
 }
 
 pub fn Share.band(self, tolerance: Tolerance) -> Band {
-  claim result.high <= @total
+  proved require @in_slivers() <= max(@total, @limits.reserve) * @rate.weight
+  claim result.high <= max(@total, @limits.reserve)
+  claim @limits.has(result.low) and @limits.has(result.high)
   claim surrounds(result, @target())
-  claim every units in 0..=@total {
-    result.has(units) == tolerates(tolerance, units, @total, @weight, @total_weight)
+  claim every units in 0..=max(@total, @limits.reserve) {
+    result.has(units)
+      == (@limits.has(units) and tolerates(tolerance, units, @total, @in_slivers(), @rate.weight))
   }
 
   // Units can't be split, so a holding that's less than one from its target is always in its band.
   // Otherwise a narrow band could have no whole number in it.
-  reach = max(@tolerated_slivers(tolerance), i128(@total_weight) - 1)
+  reach = max(@tolerated_slivers(tolerance), i128(@rate.weight) - 1)
   lowest = max(@in_slivers() - reach, 0)
   highest = @in_slivers() + reach
 
   Band {
-    low: Int((lowest + @total_weight - 1) / @total_weight),
-    high: Int(min(highest / @total_weight, i128(@total))),
+    low: @confine((lowest + @rate.weight - 1) / @rate.weight),
+    high: @confine(highest / @rate.weight),
   }
 }
 
-fn Share.in_slivers(self) -> i128 { i128(@total) * @weight }
+// Brings an end of the band down to the total, and then within the limits.
+fn Share.confine(self, units: i128) -> Units {
+  Int(min(units, i128(@total)).clamp(@limits.reserve, @limits.capacity))
+}
+
+pub fn Share.in_slivers(self) -> i128 { @rate.slivers_for(@weight, @limits) }
 
 fn Share.tolerated_slivers(self, tolerance: Tolerance) -> i128 {
   match tolerance {
-    :units(units) => i128(units) * @total_weight
-    :of_total(points) => portion(i128(@total) * @total_weight, points)
+    :units(units) => i128(units) * @rate.weight
+    :of_total(points) => portion(i128(@total) * @rate.weight, points)
     :of_target(points) => portion(@in_slivers(), points)
   }
 }
@@ -95,18 +103,19 @@ pub spec fn surrounds(band: Band, target: Target) -> Bool {
 pub spec fn Band.overshoot(self, units: Int) -> Int { max(@low - units, 0) + max(units - @high, 0) }
 
 // Whether a holding of this many units is within its tolerance, or less than a unit off target.
+// The target is in slivers, of which there are `scale` to a unit.
 pub spec fn tolerates(
   tolerance: Tolerance,
   units: Int,
   total: Int,
-  weight: Int,
-  total_weight: Int,
+  target: Int,
+  scale: Int,
 ) -> Bool {
-  excess = units * total_weight - total * weight
+  excess = units * scale - target
   distance = max(excess, -excess)
-  distance < total_weight or match tolerance {
-    :units(allowed) => distance <= allowed * total_weight
-    :of_total(points) => distance * 10_000 <= points * total * total_weight
-    :of_target(points) => distance * 10_000 <= points * total * weight
+  distance < scale or match tolerance {
+    :units(allowed) => distance <= allowed * scale
+    :of_total(points) => distance * 10_000 <= points * total * scale
+    :of_target(points) => distance * 10_000 <= points * target
   }
 }

@@ -26,14 +26,15 @@ proof fn same_measures(
 
 proof fn same_fairness(
   holdings: [Holding],
-  amount: Int,
+  total: Int,
+  rate: Rate,
   proposal: Plan,
   start: [Position],
   midway: [Position],
   final: [Units],
   other: [Units],
 ) {
-  require is_located(holdings, amount, start), rebalancing.is_fairer(midway, final, other)
+  require is_located(holdings, total, rate, start), rebalancing.is_fairer(midway, final, other)
   require holdings.size == midway.size == proposal.outcomes.size == proposal.adjustments.size
   require every i in 0..holdings.size {
     midway[i].target == start[i].target
@@ -42,85 +43,87 @@ proof fn same_fairness(
       and proposal.outcomes[i].units == final[i]
   }
 
-  claim proposal.is_fairer_than(holdings, amount, other)
+  claim proposal.is_fairer_than(holdings, rate, other)
 }
 
-spec fn is_located(holdings: [Holding], amount: Int, start: [Position]) -> Bool {
-  total = holdings.sum(holding => holding.units) + amount
-  total_weight = holdings.sum(holding => holding.weight)
-  total_weight > 0 and start.size == holdings.size and every i, holding in holdings {
+spec fn is_located(holdings: [Holding], total: Int, rate: Rate, start: [Position]) -> Bool {
+  start.size == holdings.size and every i, holding in holdings {
     start[i].units == holding.units
       and start[i].is_locked == holding.is_locked
       and start[i].has_weight == (holding.weight > 0)
-      and positions.is_target(start[i].target, holding, total, total_weight)
-      and positions.is_band(start[i].band, holding, total, total_weight)
+      and start[i].limits == holding.limits()
+      and positions.is_target(start[i].target, holding, rate)
+      and positions.is_band(start[i].band, holding, total, rate)
       and targets.surrounds(start[i].band, start[i].target)
   }
 }
 
-proof fn report_is_true(holdings: [Holding], amount: Int, proposal: Plan, start: [Position]) {
-  require is_located(holdings, amount, start), proposal.outcomes.size == holdings.size
+proof fn report_is_true(
+  holdings: [Holding],
+  total: Int,
+  rate: Rate,
+  proposal: Plan,
+  start: [Position],
+) {
+  require is_located(holdings, total, rate, start), proposal.outcomes.size == holdings.size
   require every i, outcome in proposal.outcomes {
     outcome.band == start[i].band and outcome.drift == start[i].target.drift(outcome.units)
   }
 
-  claim proposal.reports_truly(holdings, amount)
+  claim proposal.reports_truly(holdings, total, rate)
 }
 
-proof fn verdict_is_true(holdings: [Holding], amount: Int, proposal: Plan) {
-  require proposal.reports_truly(holdings, amount)
-  require proposal.outcomes.sum(outcome => outcome.units)
-    == holdings.sum(holding => holding.units) + amount
+proof fn verdict_is_true(holdings: [Holding], total: Int, rate: Rate, proposal: Plan) {
+  require proposal.reports_truly(holdings, total, rate)
+  require proposal.outcomes.sum(outcome => outcome.units) == total
   claim every i, outcome in proposal.outcomes {
-    outcome.is_within_band() == is_tolerated(holdings, amount, holdings[i], outcome.units)
+    outcome.is_within_band() == is_tolerated(holdings[i], total, rate, outcome.units)
   }
 }
 
 // Each band surrounds its target, and the targets add up to the total.
-proof fn bands_can_be_met(holdings: [Holding], amount: Int, start: [Position], midway: [Position]) {
-  require is_located(holdings, amount, start), midway.size == start.size
+proof fn bands_can_be_met(
+  holdings: [Holding],
+  total: Int,
+  rate: Rate,
+  start: [Position],
+  midway: [Position],
+) {
+  require is_located(holdings, total, rate, start), midway.size == start.size
   require every i, position in midway {
     position.band == start[i].band and position.target == start[i].target
   }
 
-  claim rebalancing.has_room(midway, holdings.sum(holding => holding.units) + amount)
+  require rates.adds_up(holdings, total, rate)
+  claim rebalancing.has_room(midway, total)
 
-  total = holdings.sum(holding => holding.units) + amount
-  total_weight = holdings.sum(holding => holding.weight)
-  surround_first(holdings, midway, total, total_weight, holdings.size)
+  surround_first(holdings, midway, rate, holdings.size)
 }
 
-proof fn surround_first(
-  holdings: [Holding],
-  start: [Position],
-  total: Int,
-  total_weight: Int,
-  count: Int,
-) {
+proof fn surround_first(holdings: [Holding], start: [Position], rate: Rate, count: Int) {
   require 0 <= count <= holdings.size == start.size
   require every i, holding in holdings {
-    positions.is_target(start[i].target, holding, total, total_weight)
+    positions.is_target(start[i].target, holding, rate)
       and targets.surrounds(start[i].band, start[i].target)
   }
 
   decreases count
-  claim start[..count].sum(position => position.band.low) * total_weight
-    <= total * holdings[..count].sum(holding => holding.weight)
-    <= start[..count].sum(position => position.band.high) * total_weight
+  claim start[..count].sum(position => position.band.low) * rate.weight
+    <= holdings[..count].sum(holding => exact_target(holding, rate))
+    <= start[..count].sum(position => position.band.high) * rate.weight
 
-  if count > 0 {
-    surround_first(holdings, start, total, total_weight, count - 1)
-  }
+  if count > 0 { surround_first(holdings, start, rate, count - 1) }
 }
 
 proof fn order_is_right(
   holdings: [Holding],
-  amount: Int,
+  total: Int,
+  rate: Rate,
   proposal: Plan,
   start: [Position],
   adjusted: [Units],
 ) {
-  require is_located(holdings, amount, start)
+  require is_located(holdings, total, rate, start)
   require holdings.size == adjusted.size == proposal.outcomes.size == proposal.adjustments.size
   require every i in 0..holdings.size {
     adjusted[i] == holdings[i].units + proposal.adjustments[i]
@@ -128,13 +131,13 @@ proof fn order_is_right(
   }
 
   require adjustments.fills_in_order(start, adjusted), adjustments.drains_in_order(start, adjusted)
-  claim proposal.serves_furthest_first(holdings, amount)
+  claim proposal.serves_furthest_first(holdings, rate)
 
   // Comparing whole units and then slivers is the same as comparing exact distances from target.
   prove every i in 0..holdings.size {
     every j in 0..holdings.size {
-      last = excess(holdings, amount, holdings[i], adjusted[i] - 1)
-      next = excess(holdings, amount, holdings[j], adjusted[j])
+      last = excess(rate, holdings[i], adjusted[i] - 1)
+      next = excess(rate, holdings[j], adjusted[j])
       leveling.is_ahead(adjusted[i] - 1, start[i].target, adjusted[j], start[j].target, true)
           == (last <= next)
         and leveling.is_ahead(adjusted[i] - 1, start[i].target, adjusted[j], start[j].target, false)
@@ -144,28 +147,34 @@ proof fn order_is_right(
 }
 
 // A holding that's under its target has room in its band, and one that's over has units to spare.
-proof fn order_is_harmless(holdings: [Holding], amount: Int, proposal: Plan, start: [Position]) {
-  require is_located(holdings, amount, start), proposal.serves_furthest_first(holdings, amount)
+proof fn order_is_harmless(
+  holdings: [Holding],
+  total: Int,
+  rate: Rate,
+  proposal: Plan,
+  start: [Position],
+) {
+  require is_located(holdings, total, rate, start), proposal.serves_furthest_first(holdings, rate)
   require every i, outcome in proposal.outcomes { outcome.band == start[i].band }
   require every i, holding in holdings { holding.units + proposal.adjustments[i] >= 0 }
-  claim proposal.neglects_none(holdings, amount)
+  claim proposal.neglects_none(holdings, rate)
 
   // One with no weight is never under its target.
   prove every i, holding in holdings {
-    holding.weight > 0
-      or excess(holdings, amount, holding, holding.units + proposal.adjustments[i]) >= 0
+    holding.weight > 0 or excess(rate, holding, holding.units + proposal.adjustments[i]) >= 0
   }
 }
 
 proof fn weightless_are_spared(
   holdings: [Holding],
   amount: Int,
+  rate: Rate,
   proposal: Plan,
   midway: [Position],
   final: [Units],
 ) {
   require is_midway(holdings, amount, proposal, midway),
-    proposal.serves_furthest_first(holdings, amount)
+    proposal.serves_furthest_first(holdings, rate)
   require rebalancing.refills_last(midway, final)
   require every i in 0..holdings.size {
     proposal.outcomes[i].units == final[i]
@@ -176,8 +185,9 @@ proof fn weightless_are_spared(
 }
 
 // With no tolerance its band ends at 0, so any unit that it got would be past its band.
-proof fn no_tolerance_takes_nothing(holdings: [Holding], amount: Int, proposal: Plan) {
-  require proposal.reports_truly(holdings, amount), proposal.serves_furthest_first(holdings, amount)
+proof fn no_tolerance_takes_nothing(holdings: [Holding], total: Int, rate: Rate, proposal: Plan) {
+  require proposal.reports_truly(holdings, total, rate),
+    proposal.serves_furthest_first(holdings, rate)
   require every i, outcome in proposal.outcomes {
     adjusted = holdings[i].units + proposal.adjustments[i]
     adjusted >= 0
@@ -198,21 +208,19 @@ proof fn no_tolerance_takes_nothing(holdings: [Holding], amount: Int, proposal: 
       proposal.outcomes[i].band.high == 0
     }
   } by {
-    prove is_tolerated(holdings, amount, holding, proposal.outcomes[i].band.high)
+    prove is_tolerated(holding, total, rate, proposal.outcomes[i].band.high)
   }
 }
 
 // The excesses add up to 0, so if one holding went past its target then another was neglected.
-proof fn targets_are_not_passed(holdings: [Holding], amount: Int, proposal: Plan) {
-  require holdings.all(holding => not holding.is_locked), proposal.neglects_none(holdings, amount)
-  require holdings.sum(holding => holding.weight) > 0, proposal.adjustments.sum() == amount
-  claim proposal.stops_at_targets(holdings, amount)
+proof fn targets_are_not_passed(holdings: [Holding], amount: Int, rate: Rate, proposal: Plan) {
+  require is_unhindered(holdings, holdings.sum(holding => holding.units) + amount, rate)
+  require proposal.neglects_none(holdings, rate), proposal.adjustments.sum() == amount
+  claim proposal.stops_at_targets(holdings, rate)
 
   excesses = range_list(0, holdings.size)
-    .map(i => excess(holdings, amount, holdings[i], holdings[i].units + proposal.adjustments[i]))
-  total = holdings.sum(holding => holding.units) + amount
-  total_weight = holdings.sum(holding => holding.weight)
-  sum_excesses(holdings, proposal.adjustments, excesses, total, total_weight, holdings.size)
+    .map(i => excess(rate, holdings[i], holdings[i].units + proposal.adjustments[i]))
+  sum_excesses(holdings, proposal.adjustments, excesses, rate, holdings.size)
   prove excesses.sum() == 0
 
   // So one holding can only end over its target if another ends under.
@@ -223,21 +231,18 @@ proof fn sum_excesses(
   holdings: [Holding],
   changes: [Int],
   excesses: [Int],
-  total: Int,
-  total_weight: Int,
+  rate: Rate,
   count: Int,
 ) {
   require 0 <= count <= holdings.size, holdings.size == changes.size == excesses.size
   require every i, holding in holdings {
-    excesses[i] == (holding.units + changes[i]) * total_weight - total * holding.weight
+    excesses[i] == excess(rate, holding, holding.units + changes[i])
   }
 
   decreases count
   claim excesses[..count].sum()
-    == (holdings[..count].sum(holding => holding.units) + changes[..count].sum()) * total_weight
-      - total * holdings[..count].sum(holding => holding.weight)
+    == (holdings[..count].sum(holding => holding.units) + changes[..count].sum()) * rate.weight
+      - holdings[..count].sum(holding => exact_target(holding, rate))
 
-  if count > 0 {
-    sum_excesses(holdings, changes, excesses, total, total_weight, count - 1)
-  }
+  if count > 0 { sum_excesses(holdings, changes, excesses, rate, count - 1) }
 }

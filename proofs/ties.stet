@@ -7,13 +7,14 @@ part of steering
 proof fn no_rival_costs_less(
   holdings: [Holding],
   amount: Int,
+  rate: Rate,
   proposal: Plan,
   midway: [Position],
   adjusted: [Units],
   final: [Units],
 ) {
   require is_midway(holdings, amount, proposal, midway),
-    proposal.serves_furthest_first(holdings, amount)
+    proposal.serves_furthest_first(holdings, rate)
   require holdings.size == adjusted.size == final.size
   require every i in 0..holdings.size {
     midway[i].units == adjusted[i] and proposal.outcomes[i].units == final[i]
@@ -29,20 +30,27 @@ proof fn no_rival_costs_less(
     <= max(rebalancing.total_burden(midway, :under), rebalancing.total_burden(midway, :over))
   claim every rival: List<Units> {
     every other: List<Units> {
-      if is_rival(holdings, amount, proposal, rival) and is_reachable(holdings, amount, other) {
+      if is_rival(holdings, amount, rate, proposal, rival)
+          and is_reachable(holdings, amount, other) {
         proposal.cost() <= proposal.cost_between(rival, other)
       }
     }
   } by {
     same_measures(holdings, proposal, midway, adjusted, final, other)
-    order_favors_the_bands(holdings, amount, proposal, midway, rival)
+    order_favors_the_bands(holdings, amount, rate, proposal, midway, rival)
     rival_pays_the_burden(midway, rival, other, :under)
     rival_pays_the_burden(midway, rival, other, :over)
   }
 }
 
-spec fn is_rival(holdings: [Holding], amount: Int, proposal: Plan, rival: [Units]) -> Bool {
-  proposal.could_adjust_to(holdings, amount, rival)
+spec fn is_rival(
+  holdings: [Holding],
+  amount: Int,
+  rate: Rate,
+  proposal: Plan,
+  rival: [Units],
+) -> Bool {
+  proposal.could_adjust_to(holdings, amount, rate, rival)
     or proposal.could_refill_to(holdings, amount, rival)
 }
 
@@ -73,13 +81,14 @@ spec fn gains_nothing(midway: [Position], rival: [Units]) -> Bool {
 proof fn order_favors_the_bands(
   holdings: [Holding],
   amount: Int,
+  rate: Rate,
   proposal: Plan,
   midway: [Position],
   rival: [Units],
 ) {
   require is_midway(holdings, amount, proposal, midway),
-    proposal.serves_furthest_first(holdings, amount)
-  require is_rival(holdings, amount, proposal, rival)
+    proposal.serves_furthest_first(holdings, rate)
+  require is_rival(holdings, amount, rate, proposal, rival)
   claim gains_nothing(midway, rival)
 }
 

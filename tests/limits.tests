@@ -1,5 +1,5 @@
 // Plans for holdings that have a reserve or a capacity.
-import steering { Holding, Units }
+import steering { Holding, Plan, Transfer, Units }
 
 fn holding(
   units: Units,
@@ -56,4 +56,36 @@ test "the plan says which holdings end within their limits" {
   expect plan.outcomes.map(outcome => outcome.is_within_limits()) == [false, true, true, false]
   expect not plan.is_within_limits()
   expect steering.plan(holdings[1..3], 0).is_within_limits()
+}
+
+fn warehouse(units: Units, weight: Units, reserve: Units = 0, capacity: Units? = none) -> Holding {
+  Holding { units, weight, tolerance: :of_target(1000), reserve, capacity }
+}
+
+fn bands(plan: Plan) -> List<(Int, Int)> {
+  plan.outcomes.map(outcome => (Int(outcome.band.low), Int(outcome.band.high)))
+}
+
+fn drifts(plan: Plan) -> List<Int> { plan.outcomes.map(outcome => outcome.drift) }
+
+test "what a full holding can't take is shared among the others by weight" {
+  plan = steering.plan([warehouse(380, 6, capacity: 400), warehouse(190, 3), warehouse(60, 1)], 370)
+  expect plan.adjustments == [20, 260, 90] and plan.transfers == []
+  expect bands(plan) == [(360, 400), (405, 495), (135, 165)]
+  expect drifts(plan) == [0, 0, 0]
+}
+
+test "the cost of a large reserve is shared among the others by weight" {
+  holdings = [warehouse(600, 6), warehouse(300, 3), warehouse(100, 1, reserve: 80)]
+  plan = steering.plan(holdings, -500)
+  expect plan.adjustments == [-320, -160, -20] and plan.transfers == []
+  expect bands(plan)[2] == (80, 88)
+  expect steering.plan(holdings, -921) fails :not_enough(920)
+}
+
+test "one holding's reserve can keep another's target below its capacity" {
+  plan = steering.plan([holding(300, capacity: 90), holding(0, reserve: 160), holding(0)], 0)
+  expect bands(plan) == [(70, 70), (160, 160), (70, 70)]
+  expect plan.transfers
+    == [Transfer { from: 0, to: 1, units: 160 }, Transfer { from: 0, to: 2, units: 70 }]
 }
