@@ -97,6 +97,15 @@ pub fn Position.slot(self, least: Units, most: Units) -> Slot {
   }
 }
 
+// The most that it may be taken to, and then the least.
+pub spec fn Position.fullest(self) -> Int {
+  if @is_locked { @units } else { max(@units, @limits.capacity) }
+}
+
+pub spec fn Position.emptiest(self) -> Int {
+  if @is_locked { @units } else { min(@units, @limits.reserve) }
+}
+
 // Its weight times the rate, raised to its reserve or cut to its capacity. This is in slivers.
 pub spec fn exact_target(holding: Holding, rate: Rate) -> Int {
   cut = min(holding.weight * rate.units, holding.limits().capacity * rate.weight)

@@ -5,7 +5,7 @@ import ./positions { Position }
 import ./targets { Units }
 
 // Shares out the total as share_out does, except that a holding with no weight only gains a unit
-// once every holding with a weight is at its slot's most.
+// beyond its reserve once every holding with a weight is at its slot's most.
 pub fn share_out_sparing(positions: [Position], slots: [Slot], total: Units) -> List<Units> {
   require positions.size == slots.size
   proved require slots.sum(slot => slot.least) <= total <= slots.sum(slot => slot.most)
@@ -35,10 +35,12 @@ pub fn share_out_sparing(positions: [Position], slots: [Slot], total: Units) -> 
 }
 
 fn most_without_refill(position: Position, slot: Slot) -> Units {
-  if position.has_weight { slot.most } else { position.units.clamp(slot.least, slot.most) }
+  if position.has_weight { return slot.most }
+  max(position.units, position.limits.reserve).clamp(slot.least, slot.most)
 }
 
-// Whether one more than these units would be a gain for a holding with no weight.
+// Whether one more than these units would be a gain for a holding with no weight, beyond its
+// reserve.
 pub spec fn is_refill(position: Position, units: Int) -> Bool {
-  not position.has_weight and units >= position.units
+  not position.has_weight and units >= max(position.units, position.limits.reserve)
 }

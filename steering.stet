@@ -207,7 +207,7 @@ pub fn plan(holdings: [Holding], amount: Int) -> Plan fails Problem {
   claim if succeeds { result.serves_furthest_first(holdings, rate) }
 
   // Whatever the bands are, no holding is left under its target while one that's better off is
-  // filled, or left over its target while one that's worse off is drained.
+  // filled, or left over its target while one that's worse off is drained, except to meet a limit.
   claim if succeeds { result.neglects_none(holdings, rate) }
 
   // Only such a hindrance can make an adjustment take a holding a whole unit past its target.
@@ -215,7 +215,8 @@ pub fn plan(holdings: [Holding], amount: Int) -> Plan fails Problem {
     result.stops_at_targets(holdings, rate)
   }
 
-  // A holding that's being retired gets nothing in a step that leaves room in another's band.
+  // A holding that's being retired gets nothing beyond its reserve in a step that leaves room in
+  // another's band.
   claim if succeeds { result.spares_weightless(holdings) }
 
   // Sparing it is free. No plan that added less to the others, and more to it, would cost less.
@@ -230,14 +231,8 @@ pub fn plan(holdings: [Holding], amount: Int) -> Plan fails Problem {
     }
   }
 
-  // With no tolerance, it gets nothing at all while another could take it.
-  claim if succeeds and holdings.any(holding => holding.weight > 0 and not holding.is_locked) {
-    every i, holding in holdings {
-      if holding.weight == 0 and holding.tolerance is :units(0) {
-        result.adjustments[i] <= 0 and received(result.transfers, i) == 0
-      }
-    }
-  }
+  // With no tolerance, it gets nothing beyond its reserve while another could take it.
+  claim if succeeds { result.spares_intolerant(holdings) }
 
   if holdings.find_where(holding => holding.limits().are_crossed()) is some(index) {
     fail :reserve_above_capacity(index)
@@ -334,10 +329,12 @@ fn total_after(holdings: [Holding], amount: Int) -> Units fails Problem {
 
   claim if succeeds { result == holdings.sum(holding => holding.units) + amount }
   claim if succeeds {
-    result >= holdings.sum(holding => if holding.is_locked { holding.units } else { 0 })
+    result >= holdings.sum(holding => holding.units - holding.available())
   }
 
-  claim if succeeds and amount > 0 { holdings.any(holding => not holding.is_locked) }
+  claim if succeeds {
+    result <= holdings.sum(holding => holding.units + holding.room())
+  }
 
   total = Units.of(holdings.sum(holding => i128(holding.units))) else fail :too_large
   available = holdings.sum(holding => holding.available())
@@ -535,7 +532,7 @@ pub spec fn Plan.reports_truly(self, holdings: [Holding], total: Int, rate: Rate
 // Whether the adjustments are those that you'd get by serving one unit at a time, in order of
 // stage and then distance from target. In a tie, one that's outside its band is first, and then the
 // index decides. The last unit that a holding i got, or gave, comes before the next one of any
-// unlocked holding j.
+// unlocked holding j whose limits allow one.
 pub spec fn Plan.serves_furthest_first(self, holdings: [Holding], rate: Rate) -> Bool {
   holdings.size == @outcomes.size == @adjustments.size and every i, served in holdings {
     every j, other in holdings {
@@ -546,14 +543,14 @@ pub spec fn Plan.serves_furthest_first(self, holdings: [Holding], rate: Rate) ->
       other_excess = excess(rate, other, other_units)
       if other.is_locked {
         true
-      } else if @adjustments[i] > 0 {
-        stage = fill_stage(band, served.weight > 0, units - 1)
-        other_stage = fill_stage(other_band, other.weight > 0, other_units)
+      } else if @adjustments[i] > 0 and other_units < other.limits().capacity {
+        stage = fill_stage(band, served.limits(), served.weight > 0, units - 1)
+        other_stage = fill_stage(other_band, other.limits(), other.weight > 0, other_units)
         (stage, excess(rate, served, units - 1), units - 1 >= band.low, i)
           < (other_stage, other_excess, other_units >= other_band.low, j)
-      } else if @adjustments[i] < 0 and other_units > 0 {
-        stage = drain_stage(band, units + 1)
-        other_stage = drain_stage(other_band, other_units)
+      } else if @adjustments[i] < 0 and other_units > other.reserve {
+        stage = drain_stage(band, served.limits(), units + 1)
+        other_stage = drain_stage(other_band, other.limits(), other_units)
         (stage, -excess(rate, served, units + 1), units + 1 <= band.high, -i)
           < (other_stage, -other_excess, other_units <= other_band.high, -j)
       } else {
@@ -570,9 +567,9 @@ pub spec fn Plan.neglects_none(self, holdings: [Holding], rate: Rate) -> Bool {
       other_excess = excess(rate, other, other.units + @adjustments[j])
       if other.is_locked {
         true
-      } else if @adjustments[i] > 0 and other_excess < 0 {
+      } else if @adjustments[i] > 0 and units > served.reserve and other_excess < 0 {
         excess(rate, served, units - 1) <= other_excess
-      } else if @adjustments[i] < 0 and other_excess > 0 {
+      } else if @adjustments[i] < 0 and units < served.limits().capacity and other_excess > 0 {
         excess(rate, served, units + 1) >= other_excess
       } else {
         true
@@ -581,18 +578,41 @@ pub spec fn Plan.neglects_none(self, holdings: [Holding], rate: Rate) -> Bool {
   }
 }
 
-// Whether the adjustments, and then the transfers, only give to a holding with no weight if they
-// leave every unlocked one that has a weight at the top of its band, or above.
+// Whether the adjustments, and then the transfers, only take a holding with no weight past its
+// reserve if they leave every unlocked one that has a weight at the top of its band, or above.
 pub spec fn Plan.spares_weightless(self, holdings: [Holding]) -> Bool {
   holdings.size == @outcomes.size == @adjustments.size and every i, retired in holdings {
     every j, other in holdings {
       if retired.weight == 0 and other.weight > 0 and not other.is_locked {
         top = @outcomes[j].band.high
-        (@adjustments[i] <= 0 or other.units + @adjustments[j] >= top)
-          and (received(@transfers, i) == 0 or @outcomes[j].units >= top)
+        (@adjustments[i] <= max(retired.reserve - retired.units, 0)
+            or other.units + @adjustments[j] >= top)
+          and (received(@transfers, i) == 0
+            or @outcomes[i].units <= retired.reserve
+            or @outcomes[j].units >= top)
       }
     }
   }
+}
+
+// Whether they only take one with no tolerance past its reserve if they leave those others full.
+pub spec fn Plan.spares_intolerant(self, holdings: [Holding]) -> Bool {
+  holdings.size == @outcomes.size == @adjustments.size and every i, retired in holdings {
+    every j, other in holdings {
+      is_strict = retired.weight == 0 and retired.tolerance is :units(0)
+      if is_strict and other.weight > 0 and not other.is_locked {
+        (@adjustments[i] <= max(retired.reserve - retired.units, 0)
+            or is_full(other, other.units + @adjustments[j]))
+          and (received(@transfers, i) == 0
+            or @outcomes[i].units <= retired.reserve
+            or is_full(other, @outcomes[j].units))
+      }
+    }
+  }
+}
+
+pub spec fn is_full(holding: Holding, units: Int) -> Bool {
+  holding.capacity is some(capacity) and units >= capacity
 }
 
 // Whether a holding was still under its target before the last unit that it got, or still over it

@@ -195,13 +195,7 @@ proof fn no_tolerance_takes_nothing(holdings: [Holding], total: Int, rate: Rate,
       and received(proposal.transfers, i) == max(outcome.units - adjusted, 0)
   }
 
-  claim if holdings.any(holding => holding.weight > 0 and not holding.is_locked) {
-    every i, holding in holdings {
-      if holding.weight == 0 and holding.tolerance is :units(0) {
-        proposal.adjustments[i] <= 0 and received(proposal.transfers, i) == 0
-      }
-    }
-  }
+  claim proposal.spares_intolerant(holdings)
 
   prove every i, holding in holdings {
     if holding.weight == 0 and holding.tolerance is :units(0) {

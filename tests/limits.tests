@@ -89,3 +89,34 @@ test "one holding's reserve can keep another's target below its capacity" {
   expect plan.transfers
     == [Transfer { from: 0, to: 1, units: 160 }, Transfer { from: 0, to: 2, units: 70 }]
 }
+
+test "an addition first brings holdings up to their reserves" {
+  plan = steering.plan([holding(60, 50), holding(85, 50, reserve: 95), holding(140, 50)], 15)
+  expect plan.adjustments == [5, 10, 0] and plan.transfers == []
+}
+
+test "a withdrawal first brings holdings down to their capacities" {
+  plan = steering.plan([holding(140, 50), holding(115, 50, capacity: 105), holding(60, 50)], -15)
+  expect plan.adjustments == [-5, -10, 0] and plan.transfers == []
+}
+
+test "limits are met in order of distance from the target, and not from the limit" {
+  // The targets are 100 each.
+  under = [holding(50, reserve: 90), holding(10, reserve: 20), holding(235)]
+  expect steering.plan(under, 5).adjustments == [0, 5, 0]
+
+  over = [holding(130, capacity: 100), holding(170, capacity: 160), holding(5)]
+  expect steering.plan(over, -5).adjustments == [0, -5, 0]
+}
+
+test "a holding with no weight gets its reserve first, and then what no other can hold" {
+  nearly_full = holding(90, capacity: 100)
+  holdings = [nearly_full, nearly_full, holding(0, weight: 0, reserve: 10)]
+  small = steering.plan(holdings, 15)
+  expect small.adjustments == [3, 2, 10] and small.transfers == []
+
+  large = steering.plan(holdings, 50)
+  expect large.adjustments == [10, 10, 30] and large.transfers == []
+  expect drifts(large) == [0, 0, 20] and large.is_within_limits()
+  expect bands(large)[2] == (10, 10) and not large.outcomes[2].is_within_band()
+}
