@@ -17,9 +17,7 @@ pub data Holding {
   capacity: Units? = none,
 }
 
-internal fn Holding.limits(self) -> Limits {
-  Limits { reserve: @reserve, capacity: @capacity else Int.max_value() }
-}
+internal fn Holding.limits(self) -> Limits { Limits.new(@reserve, @capacity) }
 
 // The most that could be withdrawn from it.
 internal fn Holding.available(self) -> Units {

@@ -51,8 +51,12 @@ pub fn Outcome.is_within_band(self) -> Bool {
 pub fn Plan.is_within_bands(self) -> Bool { @outcomes.all(outcome => outcome.is_within_band()) }
 
 pub fn Outcome.is_within_limits(self) -> Bool {
-  @reserve <= @units <= (@capacity else Int.max_value())
+  claim result == (@units >= @reserve and not (@capacity is some(most) and @units > most))
+
+  @limits().has(@units)
 }
+
+fn Outcome.limits(self) -> targets.Limits { targets.Limits.new(@reserve, @capacity) }
 
 pub fn Plan.is_within_limits(self) -> Bool { @outcomes.all(outcome => outcome.is_within_limits()) }
 
@@ -144,7 +148,8 @@ pub fn plan(holdings: [Holding], amount: Int) -> Plan fails Problem {
 
   claim if succeeds { transfers.are_in_order(result.transfers) }
 
-  // No other transfers end nearer to the bands, and none that end as near move fewer units.
+  // No other plan ends nearer to the limits, none that ends as near is nearer to the bands, and no
+  // transfers that do as well on both move fewer units.
   claim if succeeds {
     every other: List<Units> {
       if is_reachable(holdings, amount, other) { result.cost() <= result.cost_of(holdings, other) }
@@ -174,13 +179,17 @@ pub fn plan(holdings: [Holding], amount: Int) -> Plan fails Problem {
     }
   }
 
-  // No holding is taken out of its band, or further outside it, for another's sake.
+  // Neither step takes a holding past one of its limits, or further past it.
   claim if succeeds {
-    every i, outcome in result.outcomes {
-      outcome.band.overshoot(outcome.units)
-        <= outcome.band.overshoot(holdings[i].units + result.adjustments[i])
+    every i, holding in holdings {
+      adjusted_units = holding.units + result.adjustments[i]
+      respects_limits(holding, holding.units, adjusted_units)
+        and respects_limits(holding, adjusted_units, result.outcomes[i].units)
     }
   }
+
+  // A holding is only taken out of its band, or further outside it, to meet another's limit.
+  claim if succeeds { result.strays_only_for_limits(holdings) }
 
   // The verdict is the one that the tolerances and limits give. Only a lock can make it false, or
   // limits that keep the targets from adding up.
@@ -194,7 +203,7 @@ pub fn plan(holdings: [Holding], amount: Int) -> Plan fails Problem {
 
   claim if succeeds {
     every i, outcome in result.outcomes {
-      outcome.is_within_limits() == holdings[i].limits().has(outcome.units)
+      outcome.reserve == holdings[i].reserve and outcome.capacity == holdings[i].capacity
     }
   }
 
@@ -429,6 +438,12 @@ pub spec fn is_first_problem(holdings: [Holding], amount: Int, problem: Problem)
   }
 }
 
+// Whether a step that lowers the holding leaves its reserve, and one that raises it fits.
+pub spec fn respects_limits(holding: Holding, before: Int, after: Int) -> Bool {
+  (after >= before or after >= holding.reserve)
+    and (after <= before or not (holding.capacity is some(most) and after > most))
+}
+
 // Whether some adjustments and transfers could leave the holdings with these units.
 pub spec fn is_reachable(holdings: [Holding], amount: Int, units: [Units]) -> Bool {
   units.size == holdings.size
@@ -438,29 +453,39 @@ pub spec fn is_reachable(holdings: [Holding], amount: Int, units: [Units]) -> Bo
     }
 }
 
-// The units that the plan leaves outside the bands, and then the units that it transfers.
-pub spec fn Plan.cost(self) -> (Int, Int) {
+// The units that the plan leaves outside the limits, then those outside the bands, and then those
+// that it transfers.
+pub spec fn Plan.cost(self) -> (Int, Int, Int) {
   (
+    @outcomes.sum(outcome => outcome.limits().breach(outcome.units)),
     @outcomes.sum(outcome => outcome.band.overshoot(outcome.units)),
     @transfers.sum(transfer => transfer.units),
   )
 }
 
 // The least that it would cost to go from the plan's adjustments to the other units.
-pub spec fn Plan.cost_of(self, holdings: [Holding], other: [Units]) -> (Int, Int) {
-  if not (holdings.size == other.size == @outcomes.size == @adjustments.size) { return (-1, -1) }
+pub spec fn Plan.cost_of(self, holdings: [Holding], other: [Units]) -> (Int, Int, Int) {
+  if not (holdings.size == other.size == @outcomes.size == @adjustments.size) {
+    return (-1, -1, -1)
+  }
+
   all = range_list(0, holdings.size)
   (
+    all.sum(i => @outcomes[i].limits().breach(other[i])),
     all.sum(i => @outcomes[i].band.overshoot(other[i])),
     all.sum(i => max(holdings[i].units + @adjustments[i] - other[i], 0)),
   )
 }
 
 // The least that it would cost to go from one set of units to another.
-pub spec fn Plan.cost_between(self, before: [Units], after: [Units]) -> (Int, Int) {
-  if not (before.size == after.size == @outcomes.size) { return (-1, -1) }
+pub spec fn Plan.cost_between(self, before: [Units], after: [Units]) -> (Int, Int, Int) {
+  if not (before.size == after.size == @outcomes.size) { return (-1, -1, -1) }
   all = range_list(0, before.size)
-  (all.sum(i => @outcomes[i].band.overshoot(after[i])), all.sum(i => max(before[i] - after[i], 0)))
+  (
+    all.sum(i => @outcomes[i].limits().breach(after[i])),
+    all.sum(i => @outcomes[i].band.overshoot(after[i])),
+    all.sum(i => max(before[i] - after[i], 0)),
+  )
 }
 
 // Whether the amount alone could lead to the rival's units, and keep to the order as well as the
@@ -500,15 +525,16 @@ pub spec fn Plan.could_refill_to(self, holdings: [Holding], amount: Int, rival: 
 
 // Wherever the other units have one in holding j that the plan has in i, it's i that's the more
 // underweight without it, or else they tie and i is the earlier. But a unit that's transferred to a
-// holding with no weight comes after any that isn't.
+// holding with no weight, beyond its reserve, comes after any that isn't.
 pub spec fn Plan.is_fairer_than(self, holdings: [Holding], rate: Rate, other: [Units]) -> Bool {
   holdings.size == other.size == @outcomes.size == @adjustments.size
     and every i, kept in @outcomes {
       every j, denied in @outcomes {
         if kept.units > other[i] and denied.units < other[j] {
-          refills = holdings[i].weight == 0 and kept.units > holdings[i].units + @adjustments[i]
-          would_refill =
-            holdings[j].weight == 0 and denied.units >= holdings[j].units + @adjustments[j]
+          refills = holdings[i].weight == 0
+            and kept.units > max(holdings[i].units + @adjustments[i], holdings[i].reserve)
+          would_refill = holdings[j].weight == 0
+            and denied.units >= max(holdings[j].units + @adjustments[j], holdings[j].reserve)
           (refills, excess(rate, holdings[i], kept.units - 1), i)
             < (would_refill, excess(rate, holdings[j], denied.units), j)
         }
@@ -556,6 +582,22 @@ pub spec fn Plan.serves_furthest_first(self, holdings: [Holding], rate: Rate) ->
       } else {
         true
       }
+    }
+  }
+}
+
+// If the transfers take a holding further under its band, then they give to no other beyond its
+// reserve. If they take it further over, then they only take what's over another's capacity.
+pub spec fn Plan.strays_only_for_limits(self, holdings: [Holding]) -> Bool {
+  holdings.size == @outcomes.size == @adjustments.size and every i, strayed in @outcomes {
+    every j, other in @outcomes {
+      before = holdings[i].units + @adjustments[i]
+      other_before = holdings[j].units + @adjustments[j]
+      (strayed.units >= min(before, strayed.band.low)
+          or other.units <= max(other_before, holdings[j].reserve))
+        and (strayed.units <= max(before, strayed.band.high)
+          or other.units >= other_before
+          or is_full(holdings[j], other.units))
     }
   }
 }

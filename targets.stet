@@ -90,6 +90,10 @@ pub fn Target.drift(self, units: Units) -> Int {
 
 pub fn Band.has(self, units: Int) -> Bool { @low <= units <= @high }
 
+pub fn Limits.new(reserve: Units, capacity: Units?) -> Limits {
+  Limits { reserve, capacity: capacity else Int.max_value() }
+}
+
 pub fn Limits.has(self, units: Int) -> Bool { @reserve <= units <= @capacity }
 
 pub fn Limits.are_crossed(self) -> Bool { @reserve > @capacity }
@@ -101,6 +105,11 @@ pub spec fn surrounds(band: Band, target: Target) -> Bool {
 
 // How many units a holding is outside the band, on either side.
 pub spec fn Band.overshoot(self, units: Int) -> Int { max(@low - units, 0) + max(units - @high, 0) }
+
+// How many units a holding is outside the limits, on either side.
+pub spec fn Limits.breach(self, units: Int) -> Int {
+  max(@reserve - units, 0) + max(units - @capacity, 0)
+}
 
 // Whether a holding of this many units is within its tolerance, or less than a unit off target.
 // The target is in slivers, of which there are `scale` to a unit.

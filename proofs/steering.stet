@@ -14,14 +14,24 @@ proof fn same_measures(
   require every i in 0..holdings.size {
     midway[i].units == adjusted[i] == holdings[i].units + proposal.adjustments[i]
       and proposal.outcomes[i].band == midway[i].band
+      and proposal.outcomes[i].limits() == midway[i].limits
       and proposal.outcomes[i].units == final[i]
   }
 
   require proposal.transfers.sum(transfer => transfer.units)
     == transfers.units_moved(adjusted, final)
-  claim proposal.cost() == (rebalancing.overshoot(midway, final), rebalancing.moved(midway, final))
+  claim proposal.cost()
+    == (
+      rebalancing.breach(midway, final),
+      rebalancing.overshoot(midway, final),
+      rebalancing.moved(midway, final),
+    )
   claim proposal.cost_of(holdings, other)
-    == (rebalancing.overshoot(midway, other), rebalancing.moved(midway, other))
+    == (
+      rebalancing.breach(midway, other),
+      rebalancing.overshoot(midway, other),
+      rebalancing.moved(midway, other),
+    )
 }
 
 proof fn same_fairness(
@@ -188,11 +198,10 @@ proof fn weightless_are_spared(
 proof fn no_tolerance_takes_nothing(holdings: [Holding], total: Int, rate: Rate, proposal: Plan) {
   require proposal.reports_truly(holdings, total, rate),
     proposal.serves_furthest_first(holdings, rate)
+  require proposal.strays_only_for_limits(holdings)
   require every i, outcome in proposal.outcomes {
     adjusted = holdings[i].units + proposal.adjustments[i]
-    adjusted >= 0
-      and outcome.band.overshoot(outcome.units) <= outcome.band.overshoot(adjusted)
-      and received(proposal.transfers, i) == max(outcome.units - adjusted, 0)
+    adjusted >= 0 and received(proposal.transfers, i) == max(outcome.units - adjusted, 0)
   }
 
   claim proposal.spares_intolerant(holdings)

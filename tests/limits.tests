@@ -120,3 +120,50 @@ test "a holding with no weight gets its reserve first, and then what no other ca
   expect drifts(large) == [0, 0, 20] and large.is_within_limits()
   expect bands(large)[2] == (10, 10) and not large.outcomes[2].is_within_band()
 }
+
+test "a transfer takes a holding out of its band to meet another's capacity" {
+  plan =
+    steering.plan([locked(holding(20, 10)), holding(170, 10, capacity: 120), holding(110, 10)], 0)
+  expect plan.transfers == [Transfer { from: 1, to: 2, units: 50 }]
+  expect plan.is_within_limits() and not plan.outcomes.any(outcome => outcome.is_within_band())
+}
+
+test "a transfer takes a holding out of its band to meet another's reserve, and no further" {
+  plan = steering.plan([locked(holding(200, 10)), holding(90, 10), holding(10, 10, reserve: 30)], 0)
+  expect plan.transfers == [Transfer { from: 1, to: 2, units: 20 }] and plan.is_within_limits()
+}
+
+test "when the capacities can't hold everything, transfers fill what room there is" {
+  holdings = [holding(130, 10, capacity: 100), holding(80, 10, capacity: 100)]
+  plan = steering.plan(holdings, 0)
+  expect plan.transfers == [Transfer { from: 0, to: 1, units: 20 }]
+  expect bands(plan) == [(90, 100), (90, 100)] and drifts(plan) == [10, 0]
+  expect plan.outcomes.map(outcome => outcome.is_within_limits()) == [false, true]
+  expect not plan.is_within_limits()
+  expect steering.plan(holdings, 21) fails :no_room(20)
+}
+
+test "when the reserves exceed the total, transfers move only what's above one" {
+  plan = steering.plan([holding(50, 10, reserve: 20), holding(10, 10, reserve: 100)], 0)
+  expect plan.transfers == [Transfer { from: 0, to: 1, units: 30 }]
+  expect bands(plan) == [(20, 30), (100, 100)] and drifts(plan) == [0, -60]
+}
+
+test "transfers spare a holding with no weight only once it has its reserve" {
+  retired = holding(0, weight: 0, reserve: 30)
+  expect steering.plan([holding(20), holding(0, reserve: 20), retired], 0).transfers
+    == [Transfer { from: 0, to: 1, units: 5 }, Transfer { from: 0, to: 2, units: 15 }]
+
+  crowded = [locked(holding(0)), holding(150, capacity: 50), holding(0, capacity: 60), retired]
+  expect steering.plan(crowded, 0).transfers
+    == [Transfer { from: 1, to: 2, units: 60 }, Transfer { from: 1, to: 3, units: 40 }]
+}
+
+test "limits may each be as large as an Int" {
+  most = Int.max_value()
+  greedy = holding(0, most, weight: most / 3, reserve: most, capacity: most)
+  expect steering.plan([greedy; 3], most).adjustments == [most / 3 + 1, most / 3, most / 3]
+
+  holdings = [holding(most, weight: most - 1, capacity: 1), holding(0, capacity: most)]
+  expect steering.plan(holdings, 0).transfers == [Transfer { from: 0, to: 1, units: most - 1 }]
+}
