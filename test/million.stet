@@ -1,23 +1,37 @@
-// Plans for a million holdings, whose units come to nearly the most that an Int can hold.
+// Plans for a million holdings, whose units come to nearly the most that an Int can hold. They have
+// no limits at first, and then each has a reserve and a capacity.
 import random
 import steering { Holding }
 
 const count = 1_000_000
 
+fn can_plan(name: Str, holdings: [Holding]) -> Bool {
+  for amount in [1_000_000_000_000_000_000, -1_000_000_000_000_000_000] {
+    started = Clock.monotonic()
+    plan = steering.plan(holdings, amount)
+    elapsed = Clock.monotonic() - started
+    Console.print("{amount}, {name}: {plan.transfers.size} transfers in {elapsed}")
+    if plan.adjustments.sum() != amount { return false }
+    if not (plan.is_within_bands() and plan.is_within_limits()) { return false }
+  }
+
+  true
+}
+
 fn main() -> u8 {
   var rng = random.new(1)
-  holdings = List.filled_by(count, _ => Holding {
+  var holdings = List.filled_by(count, _ => Holding {
     units: rng.below(16_000_000_000_000),
     weight: rng.below(9_000_000_000_000),
     tolerance: :of_target(rng.below(2000)),
   })
 
-  for amount in [1_000_000_000_000_000_000, -1_000_000_000_000_000_000] {
-    started = Clock.monotonic()
-    plan = steering.plan(holdings, amount)
-    Console.print("{amount}: {plan.transfers.size} transfers in {Clock.monotonic() - started}")
-    if plan.adjustments.sum() != amount or not plan.is_within_bands() { return 1 }
+  if not can_plan("no limits", holdings) { return 1 }
+
+  for edit holding in holdings {
+    holding.reserve = rng.below(8_000_000_000_000)
+    holding.capacity = holding.reserve + rng.below(16_000_000_000_000)
   }
 
-  0
+  if can_plan("limits", holdings) { 0 } else { 1 }
 }

@@ -4,46 +4,89 @@
 import sim
 import steering { Holding, Plan }
 
-data Model { holdings: List<Holding>, total: Int, total_weight: Int, bands: List<Band> = [] }
+// The targets are multiplied by the scale, to make them whole.
+data Model {
+  holdings: List<Holding>,
+  total: Int,
+  targets: List<Int>,
+  scale: Int,
+  bands: List<Band> = [],
+}
 
 // The least and the most units that are in a band.
 type Band = (Int, Int)
 
-// Costs are compared from the left. They're the units outside the bands, the units moved, those
-// moved to a holding with no weight, the square of the drift, and last how late in the list the
-// units are.
-type Cost = (Int, Int, Int, Int, Int)
+// Costs are compared from the left. They're the units outside the limits, those outside the bands,
+// the units moved, those moved to a holding with no weight beyond its reserve, the square of the
+// drift, and last how late in the list the units are.
+type Cost = (Int, Int, Int, Int, Int, Int)
 
 fn Model.new(holdings: [Holding], amount: Int) -> Model {
-  model = Model {
-    holdings,
-    total: holdings.sum(holding => holding.units) + amount,
-    total_weight: holdings.sum(holding => holding.weight),
-  }
-
+  total = holdings.sum(holding => holding.units) + amount
+  (targets, scale) = find_targets(holdings, total)
+  model = Model { holdings, total, targets, scale }
   Model { ..model, bands: up_to(holdings.size).map(i => model.find_band(i)) }
 }
 
-// How far these units are over holding i's target, multiplied by the total weight.
-fn Model.excess(self, i: Int, units: Int) -> Int {
-  units * @total_weight - @total * @holdings[i].weight
+// Tries each denominator that the rate could have.
+fn find_targets(holdings: [Holding], total: Int) -> (List<Int>, Int) {
+  reserves: List<Int> = holdings.map(holding => holding.reserve)
+  if reserves.sum() > total { return (reserves, 1) }
+
+  numerators = up_to(total + 1)
+  for scale in 1..=holdings.sum(holding => holding.weight) {
+    numerator =
+      numerators.partition_point(it => targets_at(holdings, it, scale).sum() < total * scale)
+    targets = targets_at(holdings, numerator, scale)
+    if targets.sum() == total * scale { return (targets, scale) }
+  }
+
+  highest: List<Int> = holdings.map(holding => {
+    if holding.weight == 0 {
+      holding.reserve
+    } else {
+      holding.capacity else panic("there's a rate")
+    }
+  })
+
+  (highest, 1)
 }
+
+fn targets_at(holdings: [Holding], numerator: Int, scale: Int) -> List<Int> {
+  holdings.map(holding => limited(holding, holding.weight * numerator, scale))
+}
+
+fn limited(holding: Holding, units: Int, scale: Int = 1) -> Int {
+  if holding.capacity is some(capacity) and units > capacity * scale { return capacity * scale }
+  max(units, holding.reserve * scale)
+}
+
+fn is_full(holding: Holding, units: Int) -> Bool {
+  holding.capacity is some(capacity) and units >= capacity
+}
+
+// How far these units are over holding i's target, multiplied by the scale.
+fn Model.excess(self, i: Int, units: Int) -> Int { units * @scale - @targets[i] }
 
 fn Model.is_in_band(self, i: Int, units: Int) -> Bool {
   distance = F64(@excess(i, units).abs())
   allowed = match @holdings[i].tolerance {
-    :units(most) => F64(most * @total_weight)
-    :of_total(points) => F64(points * @total * @total_weight) / 10_000.0
-    :of_target(points) => F64(points * @total * @holdings[i].weight) / 10_000.0
+    :units(most) => F64(most * @scale)
+    :of_total(points) => F64(points * @total * @scale) / 10_000.0
+    :of_target(points) => F64(points * @targets[i]) / 10_000.0
   }
 
-  units <= @total and (distance <= allowed or distance < F64(@total_weight))
+  distance <= allowed or distance < F64(@scale)
 }
 
 fn Model.find_band(self, i: Int) -> Band {
-  allowed = up_to(@total + 1).filter(units => @is_in_band(i, units))
-  (allowed.first() else panic("a band is empty"), allowed[allowed.size - 1])
+  holding = @holdings[i]
+  allowed = up_to(max(@total, holding.reserve) + 1).filter(units => @is_in_band(i, units))
+  low = allowed.first() else panic("a band is empty")
+  (limited(holding, low), limited(holding, allowed[allowed.size - 1]))
 }
+
+fn Model.breach(self, i: Int, units: Int) -> Int { (units - limited(@holdings[i], units)).abs() }
 
 fn Model.overshoot(self, i: Int, units: Int) -> Int {
   (low, high) = @bands[i]
@@ -58,20 +101,28 @@ fn Model.adjusted(self, amount: Int) -> List<Int> {
   var units: List<Int> = @holdings.map(holding => holding.units)
   unlocked = @unlocked()
   for _ in 0..amount {
-    neediest = unlocked.min_by(i => {
+    neediest = unlocked.filter(i => not is_full(@holdings[i], units[i])).min_by(i => {
       harm = @overshoot(i, units[i] + 1) - @overshoot(i, units[i])
-      is_full = harm > 0
-      (is_full, @holdings[i].weight == 0, @excess(i, units[i]), harm, i)
+      has_reserve = units[i] >= @holdings[i].reserve
+      is_band_full = harm > 0
+      (
+        has_reserve,
+        is_band_full,
+        has_reserve and @holdings[i].weight == 0,
+        @excess(i, units[i]),
+        harm,
+        i,
+      )
     })
 
-    units[neediest else panic("every holding is locked")] += 1
+    units[neediest else panic("there's no room")] += 1
   }
 
   for _ in 0..-amount {
-    fullest = unlocked.filter(i => units[i] > 0).max_by(i => {
+    fullest = unlocked.filter(i => units[i] > @holdings[i].reserve).max_by(i => {
       relief = @overshoot(i, units[i]) - @overshoot(i, units[i] - 1)
       can_spare = relief >= 0
-      (can_spare, @excess(i, units[i]), relief, i)
+      (@breach(i, units[i]) > 0, can_spare, @excess(i, units[i]), relief, i)
     })
 
     units[fullest else panic("there's nothing left")] -= 1
@@ -80,12 +131,18 @@ fn Model.adjusted(self, amount: Int) -> List<Int> {
   units
 }
 
+// What holding i would be sent beyond its reserve, if it has no weight.
+fn Model.refill(self, before: [Int], i: Int, units: Int) -> Int {
+  if @holdings[i].weight > 0 { 0 } else { max(units - max(before[i], @holdings[i].reserve), 0) }
+}
+
 fn Model.cost(self, before: [Int], after: [Int]) -> Cost {
   all = up_to(before.size)
   (
+    all.sum(i => @breach(i, after[i])),
     all.sum(i => @overshoot(i, after[i])),
     all.sum(i => max(before[i] - after[i], 0)),
-    all.sum(i => if @holdings[i].weight == 0 { max(after[i] - before[i], 0) } else { 0 }),
+    all.sum(i => @refill(before, i, after[i])),
     all.sum(i => @excess(i, after[i]).pow(2)),
     all.sum(i => i * after[i]),
   )
@@ -94,9 +151,10 @@ fn Model.cost(self, before: [Int], after: [Int]) -> Cost {
 // What it costs for holding i to end with one more than these units.
 fn Model.cost_of_one_more(self, before: [Int], i: Int, units: Int) -> Cost {
   (
+    @breach(i, units + 1) - @breach(i, units),
     @overshoot(i, units + 1) - @overshoot(i, units),
     if units < before[i] { -1 } else { 0 },
-    if units >= before[i] and @holdings[i].weight == 0 { 1 } else { 0 },
+    @refill(before, i, units + 1) - @refill(before, i, units),
     @excess(i, units + 1).pow(2) - @excess(i, units).pow(2),
     i,
   )
@@ -138,13 +196,19 @@ type Search = unit_by_unit | exhaustive
 
 fn check(holdings: [Holding], amount: Int, search: Search) {
   unlocked = holdings.filter(holding => not holding.is_locked)
-  available = unlocked.sum(holding => holding.units)
-  if holdings.all(holding => holding.weight == 0) {
+  available = unlocked.sum(holding => max(holding.units - holding.reserve, 0))
+  is_bounded = unlocked.all(holding => holding.capacity is not none)
+  room = unlocked.filter_map(it => it.capacity.map(capacity => max(capacity - it.units, 0))).sum()
+  if holdings.find_where(holding => is_full(holding, holding.reserve - 1)) is some(first) {
+    expect steering.plan(holdings, amount) fails :reserve_above_capacity(index) and index == first
+  } else if holdings.all(holding => holding.weight == 0) {
     expect steering.plan(holdings, amount) fails :no_weight
   } else if available + amount < 0 {
     expect steering.plan(holdings, amount) fails :not_enough(most) and most == available
   } else if amount > 0 and unlocked.is_empty() {
     expect steering.plan(holdings, amount) fails :all_locked
+  } else if is_bounded and amount > room {
+    expect steering.plan(holdings, amount) fails :no_room(most) and most == room
   } else {
     compare(steering.plan(holdings, amount), Model(holdings, amount), amount, search)
   }
@@ -166,14 +230,18 @@ fn compare(plan: Plan, model: Model, amount: Int, search: Search) {
     expect model.arrangements().min_by(units => model.cost(adjusted, units)) == final
   }
 
-  (overshoot, moved, _, _, _) = model.cost(adjusted, final)
+  (breach, overshoot, moved, _, _, _) = model.cost(adjusted, final)
   expect plan.transfers.sum(transfer => transfer.units) == moved
   expect plan.is_within_bands() == (overshoot == 0)
-  expect plan.is_within_bands() or model.holdings.any(holding => holding.is_locked)
+  expect plan.is_within_limits() == (breach == 0)
+  expect plan.is_within_bands()
+    or model.holdings.any(holding => holding.is_locked)
+    or model.targets.sum() != model.total * model.scale
 
   for i, outcome in plan.outcomes {
     expect outcome.units == final[i]
-    expect outcome.drift == model.excess(i, final[i]) / model.total_weight
+    expect outcome.drift == model.excess(i, final[i]) / model.scale
+    expect outcome.is_within_limits() == (model.breach(i, final[i]) == 0)
     expect outcome.band.low == model.bands[i].0 and outcome.band.high == model.bands[i].1
   }
 }
@@ -245,6 +313,41 @@ test "every small mix of three holdings agrees with the model" {
   for amount in -4..=4 { check(holdings, amount, :exhaustive) }
 }
 
+// Gives it a reserve, a capacity, both or neither. Each is up to `most` above the one before.
+fn with_drawn_limits(holding: Holding, most: Int, step: Int = 1) -> Holding {
+  reserve = Sim.below(2) * Sim.below(most / step + 1) * step
+  if Sim.below(3) == 0 { return Holding { ..holding, reserve } }
+  Holding { ..holding, reserve, capacity: reserve + Sim.below(most / step + 1) * step }
+}
+
+test "plans with limits agree with the model" (amount: SmallAmount) {
+  holdings = List.filled_by(1 + Sim.below(4), _ => with_drawn_limits(drawn_holding(), 8))
+  check(holdings, amount, :exhaustive)
+  for other_amount in -6..=6 { check(holdings, other_amount, :unit_by_unit) }
+}
+
+test "plans for up to 24 holdings with limits agree with the model" (amount: LargerAmount) {
+  step = sim.one_of([1, 30])
+  most = sim.one_of([60, 120, 240])
+  may_lock = Sim.below(2) == 0
+  holdings = List.filled_by(5 + Sim.below(20), _ => {
+    with_drawn_limits(drawn_larger_holding(step, may_lock), most, step)
+  })
+
+  check(holdings, amount, :unit_by_unit)
+}
+
+test "every small mix of limits agrees with the model" {
+  plain = Holding { units: 4, weight: 1, tolerance: :units(1) }
+  holdings = [
+    Holding { ..plain, units: each(0, 12), capacity: 9, is_locked: each(false, true) },
+    Holding { ..plain, reserve: each(0, 3, 7), capacity: each(2, 8) },
+    Holding { ..plain, weight: each(0, 2), reserve: each(0, 6), capacity: each(3, 7) },
+  ]
+
+  for amount in -4..=4 { check(holdings, amount, :exhaustive) }
+}
+
 fn units_moved(holdings: [Holding], amount: Int) -> Int? {
   plan = steering.plan(holdings, amount) catch _ { return none }
   plan.transfers.sum(transfer => transfer.units)
@@ -254,18 +357,32 @@ type FewHoldings = Int where 2 <= it <= 6
 
 test "as many units are moved if the list is reversed" (count: FewHoldings) {
   holdings = List.filled_by(count, _ => drawn_holding())
+  bounded = holdings.map(holding => with_drawn_limits(holding, 8))
   for amount in -12..=12 {
     expect units_moved(holdings, amount) == units_moved(holdings.reversed(), amount)
+    expect units_moved(bounded, amount) == units_moved(bounded.reversed(), amount)
   }
 }
 
-test "after a plan is carried out, there's nothing more to transfer" (
-  holdings: List<Holding>,
-  amount: Int,
-) {
-  plan = steering.plan(holdings, amount) catch _ { return }
+fn expect_settled(holdings: [Holding], plan: Plan) {
   after = up_to(holdings.size).map(i => Holding { ..holdings[i], units: plan.outcomes[i].units })
   again = steering.plan(after, 0)
   expect again.transfers.is_empty() and again.outcomes == plan.outcomes
+}
+
+test "after a plan is carried out, there's nothing more to transfer" (
+  drawn: List<Holding>,
+  amount: Int,
+) {
+  holdings = drawn.map(holding => Holding { ..holding, reserve: 0, capacity: none })
+  plan = steering.plan(holdings, amount) catch _ { return }
+  expect_settled(holdings, plan)
   expect plan.is_within_bands() or holdings.any(holding => holding.is_locked)
+}
+
+test "nor is there with limits of any size" (drawn: List<Holding>, amount: Int) {
+  holdings =
+    drawn.map(it => Holding { ..it, reserve: min(it.reserve, it.capacity else it.reserve) })
+  plan = steering.plan(holdings, amount) catch _ { return }
+  expect_settled(holdings, plan)
 }
