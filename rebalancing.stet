@@ -194,12 +194,13 @@ pub spec fn is_fairer(positions: [Position], units: [Units], other: [Units]) -> 
 }
 
 // A holding with no weight only gains past its reserve if every unlocked one with a weight ends
-// with a full band.
+// with a full band, and only past its own band if they all end at their capacities.
 pub spec fn refills_last(positions: [Position], units: [Units]) -> Bool {
   positions.size == units.size and every i, retired in positions {
     every j, other in positions {
       if is_refill(retired, units[i] - 1) and other.has_weight and not other.is_locked {
-        units[j] >= other.band.high
+        units[j]
+          >= if units[i] > retired.band.high { other.limits.capacity } else { other.band.high }
       }
     }
   }

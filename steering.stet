@@ -99,6 +99,9 @@ pub fn plan(holdings: [Holding], amount: Int) -> Plan fails Problem {
 
   // The targets that the other claims measure from add up to the total, if the limits let them.
   claim if succeeds { rates.is_common_rate(holdings, new_total, rate) }
+  claim if succeeds and rates.has_no_limits(holdings) {
+    rates.is_by_weight(holdings, new_total, rate)
+  }
 
   claim if succeeds { result.adjustments.sum() == amount }
   claim if succeeds {
@@ -306,7 +309,7 @@ pub fn plan(holdings: [Holding], amount: Int) -> Plan fails Problem {
   proof order_is_right(holdings, total, rate, proposal, start, adjusted)
   proof order_is_harmless(holdings, total, rate, proposal, start)
   proof weightless_are_spared(holdings, amount, rate, proposal, midway, final)
-  proof no_tolerance_takes_nothing(holdings, total, rate, proposal)
+  proof no_tolerance_takes_nothing(holdings, amount, rate, proposal, midway, final)
   proof no_rival_costs_less(holdings, amount, rate, proposal, midway, adjusted, final)
   prove if is_unhindered(holdings, total, rate) { proposal.stops_at_targets(holdings, rate) } by {
     targets_are_not_passed(holdings, amount, rate, proposal)

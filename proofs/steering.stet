@@ -48,6 +48,7 @@ proof fn same_fairness(
   require holdings.size == midway.size == proposal.outcomes.size == proposal.adjustments.size
   require every i in 0..holdings.size {
     midway[i].target == start[i].target
+      and midway[i].limits == start[i].limits
       and midway[i].has_weight == start[i].has_weight
       and midway[i].units == holdings[i].units + proposal.adjustments[i]
       and proposal.outcomes[i].units == final[i]
@@ -169,9 +170,9 @@ proof fn order_is_harmless(
   require every i, holding in holdings { holding.units + proposal.adjustments[i] >= 0 }
   claim proposal.neglects_none(holdings, rate)
 
-  // One with no weight is never under its target.
-  prove every i, holding in holdings {
-    holding.weight > 0 or excess(rate, holding, holding.units + proposal.adjustments[i]) >= 0
+  // The target of one with no weight is its reserve.
+  prove every holding in holdings {
+    holding.weight > 0 or exact_target(holding, rate) == holding.reserve * rate.weight
   }
 }
 
@@ -194,21 +195,33 @@ proof fn weightless_are_spared(
   claim proposal.spares_weightless(holdings)
 }
 
-// With no tolerance its band ends at 0, so any unit that it got would be past its band.
-proof fn no_tolerance_takes_nothing(holdings: [Holding], total: Int, rate: Rate, proposal: Plan) {
+// With no tolerance its band ends at its reserve, so any more would be past its band.
+proof fn no_tolerance_takes_nothing(
+  holdings: [Holding],
+  amount: Int,
+  rate: Rate,
+  proposal: Plan,
+  midway: [Position],
+  final: [Units],
+) {
+  spec total = holdings.sum(holding => holding.units) + amount
+
+  require is_midway(holdings, amount, proposal, midway), total <= Int.max_value()
   require proposal.reports_truly(holdings, total, rate),
     proposal.serves_furthest_first(holdings, rate)
-  require proposal.strays_only_for_limits(holdings)
-  require every i, outcome in proposal.outcomes {
-    adjusted = holdings[i].units + proposal.adjustments[i]
-    adjusted >= 0 and received(proposal.transfers, i) == max(outcome.units - adjusted, 0)
+  require rebalancing.refills_last(midway, final)
+  require every i in 0..holdings.size {
+    proposal.outcomes[i].units == final[i]
+      and received(proposal.transfers, i) == max(final[i] - midway[i].units, 0)
   }
+
+  require final.sum() == total
 
   claim proposal.spares_intolerant(holdings)
 
   prove every i, holding in holdings {
     if holding.weight == 0 and holding.tolerance is :units(0) {
-      proposal.outcomes[i].band.high == 0
+      proposal.outcomes[i].band.high == holding.reserve
     }
   } by {
     prove is_tolerated(holding, total, rate, proposal.outcomes[i].band.high)
@@ -217,6 +230,7 @@ proof fn no_tolerance_takes_nothing(holdings: [Holding], total: Int, rate: Rate,
 
 // The excesses add up to 0, so if one holding went past its target then another was neglected.
 proof fn targets_are_not_passed(holdings: [Holding], amount: Int, rate: Rate, proposal: Plan) {
+  require has_targets(holdings)
   require is_unhindered(holdings, holdings.sum(holding => holding.units) + amount, rate)
   require proposal.neglects_none(holdings, rate), proposal.adjustments.sum() == amount
   claim proposal.stops_at_targets(holdings, rate)

@@ -54,6 +54,7 @@ spec fn is_midway(holdings: [Holding], amount: Int, proposal: Plan, midway: [Pos
       midway[i].units == holding.units + proposal.adjustments[i]
         and midway[i].band == proposal.outcomes[i].band
         and midway[i].limits == holding.limits() == proposal.outcomes[i].limits()
+        and respects_limits(holding, holding.units, midway[i].units)
         and midway[i].is_locked == holding.is_locked
         and midway[i].has_weight == (holding.weight > 0)
         and if holding.is_locked { proposal.adjustments[i] == 0 }
