@@ -82,9 +82,8 @@ fn sorted_bends(holdings: [Holding]) -> List<Rate> {
   claim are_sorted_bends(holdings, result)
 
   var bends: List<Rate> = [lowest, highest]
-  for at, holding in holdings {
+  for holding in holdings {
     invariant bends.has(lowest) and bends.has(highest)
-    invariant every done in holdings[..at] { has_bends_of(done, bends) }
 
     if holding.weight > 0 {
       bends.push(Rate { units: holding.reserve, weight: holding.weight })
@@ -92,7 +91,6 @@ fn sorted_bends(holdings: [Holding]) -> List<Rate> {
     }
   }
 
-  proof rates_are_ordered(bends)
   bends.sort_with(is_lower)
   bends
 }

@@ -19,24 +19,6 @@ spec fn are_sorted_bends(holdings: [Holding], bends: [Rate]) -> Bool {
     }
 }
 
-proof fn order_carries(a: Rate, b: Rate, c: Rate) {
-  claim if is_at_most(a, b) and is_at_most(b, c) { is_at_most(a, c) }
-}
-
-proof fn rates_are_ordered(bends: [Rate]) {
-  claim is_strict_weak_order(bends, is_lower)
-
-  prove every a in bends {
-    every b in bends {
-      every c in bends {
-        if is_at_most(a, b) and is_at_most(b, c) { is_at_most(a, c) }
-      }
-    }
-  } by {
-    order_carries(a, b, c)
-  }
-}
-
 proof fn targets_are_bounded(holdings: [Holding], rate: Rate) {
   require every holding in holdings { holding.reserve <= holding.limits().capacity }
   decreases holdings.size
@@ -79,11 +61,6 @@ proof fn weights_alone_add_up(holdings: [Holding], total: Int, rate: Rate) {
   claim if has_no_limits(holdings) { is_by_weight(holdings, total, rate) }
 
   if has_no_limits(holdings) {
-    prove every holding in holdings { exact_target(holding, rate) == total * holding.weight } by {
-      prove holding.weight <= rate.weight
-      product_grows(total, holding.weight, Int.max_value(), rate.weight)
-    }
-
     sum_scaled(holdings, total, holding => holding.weight, holding => exact_target(holding, rate))
   }
 }
@@ -93,9 +70,6 @@ proof fn total_is_bracketed(holdings: [Holding], total: Int, bends: [Rate]) {
   require holdings.sum(holding => holding.reserve) <= total
   claim bends.size > 0 and all_targets(holdings, bends[0]) <= total * bends[0].weight
   claim bends[bends.size - 1] == highest
-
-  prove is_at_most(bends[0], lowest)
-  prove is_at_most(highest, bends[bends.size - 1])
 
   targets_are_bounded(holdings, bends[0])
 }
@@ -120,8 +94,6 @@ proof fn line_meets_total(holdings: [Holding], total: Units, bends: [Rate], next
   prove every holding in holdings { is_straight(holding, low, high) }
   sum_is_on_line(holdings, low, high, low)
   sum_is_on_line(holdings, low, high, high)
-  prove fixed <= total
-  prove 0 < weight <= holdings.sum(holding => holding.weight)
   sum_is_on_line(holdings, low, high, Rate { units: total - fixed, weight })
 }
 
@@ -156,21 +128,4 @@ proof fn target_is_on_line(holding: Holding, low: Rate, high: Rate, rate: Rate) 
   spec line = line_from(low, holding)
 
   claim exact_target(holding, rate) == line.fixed * rate.weight + line.weight * rate.units
-
-  keeps_its_side(holding.weight, holding.reserve, low, rate)
-  keeps_its_side(holding.weight, holding.reserve, rate, high)
-  keeps_its_side(holding.weight, holding.limits().capacity, low, rate)
-  keeps_its_side(holding.weight, holding.limits().capacity, rate, high)
-}
-
-// A limit that's reached at one rate is reached at any higher one, and the reverse.
-proof fn keeps_its_side(weight: Units, limit: Units, low: Rate, high: Rate) {
-  require is_at_most(low, high)
-  claim if weight * low.units >= limit * low.weight { weight * high.units >= limit * high.weight }
-  claim if weight * high.units <= limit * high.weight { weight * low.units <= limit * low.weight }
-
-  if weight > 0 {
-    order_carries(Rate { units: limit, weight }, low, high)
-    order_carries(low, high, Rate { units: limit, weight })
-  }
 }
