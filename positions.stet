@@ -17,7 +17,11 @@ pub data Holding {
   capacity: Units? = none,
 }
 
-internal fn Holding.limits(self) -> Limits { Limits.new(@reserve, @capacity) }
+internal fn Holding.limits(self) -> Limits {
+  claim result.reserve == @reserve and result.capacity == (@capacity else Int.max_value())
+
+  Limits.new(@reserve, @capacity)
+}
 
 // The most that could be withdrawn from it.
 internal fn Holding.available(self) -> Units {

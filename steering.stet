@@ -222,7 +222,8 @@ pub fn plan(holdings: [Holding], amount: Int) -> Plan fails Problem {
   // filled, or left over its target while one that's worse off is drained, except to meet a limit.
   claim if succeeds { result.neglects_none(holdings, rate) }
 
-  // Only such a hindrance can make an adjustment take a holding a whole unit past its target.
+  // Only a lock, or targets that don't add up, can make an adjustment take a holding a whole unit
+  // past its target.
   claim if succeeds and is_unhindered(holdings, new_total, rate) {
     result.stops_at_targets(holdings, rate)
   }
@@ -255,6 +256,13 @@ pub fn plan(holdings: [Holding], amount: Int) -> Plan fails Problem {
   total = total_after(holdings, amount)
 
   start = positions.locate(holdings, total, rates.common_rate(holdings, total))
+
+  // The positions can give and take just what the amount was checked against.
+  prove start.sum(position => position.emptiest())
+    == holdings.sum(holding => holding.units - holding.available())
+  prove start.sum(position => position.fullest())
+    == holdings.sum(holding => holding.units + holding.room())
+
   adjusted = if amount > 0 {
     adjustments.add(start, total)
   } else {
