@@ -25,10 +25,33 @@ fn main() {
 }
 ```
 
-demo/main.stet is a longer example. A plan for a million holdings takes about a second.
+A holding may also have a `reserve` to keep and a `capacity` to stay under. These are its limits.
+
+```stet
+import local/steering { Holding }
+
+fn main() {
+  warehouses = [
+    Holding { units: 380, weight: 6, tolerance: :of_target(1000), capacity: 400 },
+    Holding { units: 190, weight: 3, tolerance: :of_target(1000), capacity: 500 },
+    Holding { units: 60, weight: 1, tolerance: :of_target(1000), reserve: 80, capacity: 200 },
+  ]
+
+  // By weight alone, the first would end with 600. The others share what it can't take.
+  plan = steering.plan(warehouses, 370)
+  Console.print("{plan.adjustments}")  // [20, 260, 90]
+  Console.print("{plan.is_within_limits()}")  // true
+
+  _ = steering.plan(warehouses, 500) catch problem {
+    Console.print("{problem}")  // the unlocked holdings only have room for 470 more
+  }
+}
+```
+
+demo/main.stet is a longer example. A plan for a million holdings takes a second or two, and up to a second more with limits.
 
 ## What you give it
-A holding's target is its weight's share of the total after the addition or withdrawal. Units and weights are whole numbers from 0 up. A negative one panics as the `Holding` is built, so check a number from outside with `steering.Units.of(n)`, or `steering.BasisPoints.of(n)` for a tolerance's basis points (0 to 10,000).
+A holding's target is its weight's share of the total after the addition or withdrawal, unless a limit is in the way. Units, weights and limits are whole numbers from 0 up. A negative one panics as the `Holding` is built, so check a number from outside with `steering.Units.of(n)`, or `steering.BasisPoints.of(n)` for a tolerance's basis points (0 to 10,000).
 
 | Tolerance | The band around a target of 200, in a total of 1,000 |
 |-|-|
@@ -41,35 +64,54 @@ Units can't be split, so a holding that's less than one unit from its target is 
 A locked holding never changes, but counts toward the total. That can put the bands out of reach. The plan then leaves as few units outside them as it can, and `is_within_bands()` is false. To have the others share their units as if a holding didn't exist, leave it out of the list.
 
 A weight of 0 means that the holding is being retired. An addition goes to the unlocked holdings in these stages, each only once those before it can take no more:
-1. those with a weight, up to the top of their bands
-2. those with no weight, up to the top of theirs
-3. those with a weight, past their bands
-4. those with no weight, past their bands
+1. all of them, up to their reserves
+2. those with a weight, up to the top of their bands
+3. those with no weight, up to the top of theirs
+4. those with a weight, up to their capacities
+5. those with no weight, up to theirs
 
-Transfers also give to a holding with no weight only once every unlocked holding with a weight has reached the top of its band. With a tolerance of `:units(0)`, it's given nothing while any unlocked holding has a weight. It gives up units by the same rules as any other holding, so it may keep what its band allows.
+Transfers also take a holding with no weight past its reserve only once every unlocked holding with a weight has reached the top of its band. With a tolerance of `:units(0)`, it's given nothing beyond its reserve until they've all reached their capacities. It gives up units by the same rules as any other holding, so it may keep what its band allows.
+
+## Limits
+By default the reserve is 0, and there's no capacity. A holding may start outside its limits, as a new, empty warehouse does.
+
+Each target is the holding's weight times one common rate, raised to its reserve or cut to its capacity. The rate makes the targets add up to the total, and locked holdings count like any other. If the reserves exceed the total, each target is the reserve. If no rate is high enough, it's the capacity, or the reserve for a holding with no weight. Each band is measured from its target, and both ends are then brought within the limits.
+
+Limits come before bands. An addition first brings holdings up to their reserves, and a withdrawal first brings them down to their capacities. A transfer may take one holding out of its band to meet another's limit. If a lock or the total keeps a holding outside its limits, you still get a plan, and `is_within_limits()` is false.
 
 ## What you get
 | Field of the `Plan` | What it holds |
 |-|-|
 | `adjustments` | What to add to each holding, in the order that you gave them. Make these first. |
 | `transfers` | `units` to move `from` one index `to` another, in any order. They go only as far as the bands require, and not all the way to the targets. |
-| `outcomes` | Each holding's final `units`, its `band`, and its `drift`: the whole units that it's over its target, or under if negative. |
+| `outcomes` | Each holding's final `units`, its `band`, its `reserve` and `capacity`, and its `drift`: the whole units that it's over its target, or under if negative. |
+
+The plan has `is_within_bands()` and `is_within_limits()`, and each outcome has its own `is_within_band()` and `is_within_limits()`.
 
 | `plan` fails with | When |
 |-|-|
+| `:reserve_above_capacity(index)` | A holding's reserve is above its capacity. It gives the first such holding. |
 | `:no_weight` | There are no holdings, or every weight is 0, even if the request is to withdraw everything. |
 | `:all_locked` | There's something to add, and every holding is locked. |
-| `:not_enough(available)` | The withdrawal is more than the unlocked holdings have. |
+| `:not_enough(available)` | The withdrawal is more than the unlocked holdings have above their reserves. |
+| `:no_room(room)` | The addition is more than the unlocked holdings have free below their capacities. |
 | `:too_large` | The weights, or the units before or after the change, add up to more than an Int holds. |
 
-If several apply, `:no_weight` comes first, then `:too_large` for the holdings as they are, then `:not_enough` or `:all_locked`.
+A holding that's already past the limit counts as 0 toward `available` or `room`.
+
+If several apply, `:reserve_above_capacity` comes first, then `:no_weight`, then `:too_large` for the holdings as they are, then `:not_enough` or `:all_locked`, then `:too_large` for the new total, and last `:no_room`.
 
 ## What's proved
 These hold for every call of `plan`, with any number of holdings and any amounts.
 
 **Failures**
-- It returns a plan unless one of the four cases above applies, and then fails with the first that does. It never panics or runs forever.
-- After `:not_enough(available)`, a withdrawal of up to that many from the same holdings succeeds, and any larger one fails.
+- It returns a plan unless one of the six cases above applies, and then fails with the first that does. It never panics or runs forever.
+- After `:not_enough(available)`, a withdrawal of up to that many from the same holdings succeeds, and any larger one fails. The same goes for an addition after `:no_room(room)`.
+
+**Targets and limits**
+- The targets are exactly those described above. They lie within the limits, and add up to the total whenever a rate allows it. With no limits, each is its weight's share of the total.
+- No adjustment or transfer takes a holding above its capacity or below its reserve, or further outside them.
+- No plan that leaves the locked holdings alone could leave fewer units outside the limits.
 
 **Units and locks**
 - The adjustments add up to exactly the amount. An addition takes from no holding, and a withdrawal adds to none.
@@ -77,28 +119,29 @@ These hold for every call of `plan`, with any number of holdings and any amounts
 - No holding goes negative at any point, and a locked one is never adjusted or part of a transfer.
 
 **Who is served first**
-- An addition is shared as if one unit at a time went to the most underweight unlocked holding, in the first of the four stages above that can take it.
-- A withdrawal is shared as if one unit at a time came from the most overweight unlocked holding that has any. One that's at or below the bottom of its band is passed over until they all are.
+- An addition is shared as if one unit at a time went to the most underweight unlocked holding, in the first of the five stages above that can take it.
+- A withdrawal is shared as if one unit at a time came from the most overweight unlocked holding that has more than its reserve. Those over their capacities are first, and one that's at or below the bottom of its band is passed over until they all are.
 - In a tie, an addition goes to a holding that's under its band, and a withdrawal comes from one that's over. If that doesn't settle it, the earlier holding ends with the odd unit.
-- Whatever the bands are, an addition never leaves an unlocked holding under its target while it gives a unit to one that's less underweight. If nothing is locked, it takes no holding a whole unit past its target. A withdrawal does the reverse.
+- Whatever the bands are, an addition never leaves an unlocked holding under its target while it gives a unit to one that's less underweight and has its reserve. If nothing is locked and the targets add up to the total, it takes no holding a whole unit past its target. A withdrawal does the reverse, with capacities for reserves.
 
 **Transfers**
 - If the adjustments leave everything within its band, there are no transfers.
-- If nothing is locked, every holding ends within its band.
-- Given the adjustments, no other transfers leave fewer units outside the bands, and none that do as well move fewer units. Nor would any if a tie in the adjustments were settled another way.
-- Of all the transfers that are as good on both counts, the plan's take from the most overweight holdings and give to the most underweight, except that they give to those with no weight last. In a tie, the earlier holding ends with the odd unit.
-- The transfers take no holding out of its band, or further outside it.
+- If nothing is locked and the targets add up to the total, every holding ends within its band.
+- Given the adjustments, no other transfers that do as well on the limits leave fewer units outside the bands, and none that do as well on both move fewer units. Nor would any if a tie in the adjustments were settled another way.
+- Of all the transfers that are as good on all three counts, the plan's take from the most overweight holdings and give to the most underweight, except that one with no weight is last once it has its reserve. In a tie, the earlier holding ends with the odd unit.
+- The transfers only take a holding out of its band, or further outside it, to meet a limit. If they take one under its band, every unit moved goes toward a reserve. If they take one over, every unit moved was over a capacity.
 - If there are any, there are fewer transfers than holdings that they change.
 - Holdings that give are paired with those that take in the order of the list.
 
 **Holdings with no weight**
-- One gets no unit from the adjustments, or from the transfers, if that step leaves an unlocked holding with a weight below the top of its band.
-- With a tolerance of `:units(0)`, it gets no unit at all while any unlocked holding has a weight.
-- Sparing it costs nothing. If it were given some of what an addition gives the holdings with a weight, no transfers from there would leave fewer units outside the bands, or do as well and move fewer. Nor would transfers that gave it more.
+- One gets no unit beyond its reserve from the adjustments, or from the transfers, if that step leaves an unlocked holding with a weight below the top of its band.
+- With a tolerance of `:units(0)`, it gets none if that step leaves such a holding below its capacity, or if one has no capacity.
+- Sparing it costs nothing. If it were given some of what an addition gives the holdings with a weight, no transfers from there would do better on the limits, then the bands, and then the units moved. Nor would transfers that gave it more.
 
 **The report**
-- `is_within_bands()` is true exactly when every holding ends within its tolerance, or less than a unit from its target.
-- Each outcome's band and drift are the ones that the weights and tolerances give.
+- `is_within_bands()` is true exactly when every holding ends within its limits, and either within its tolerance or less than a unit from its target.
+- An outcome's `is_within_limits()` is true exactly when its holding ends within its limits, and the plan's when they all do.
+- Each outcome's band and drift are the ones that the weights, tolerances and limits give.
 
 ## Where the proofs stop
 - The transfers are the smallest for adjustments that serve the furthest from target first. Adjustments that broke that order might need fewer (see NOTES.md).
@@ -106,10 +149,10 @@ These hold for every call of `plan`, with any number of holdings and any amounts
 - The proofs assume that memory doesn't run out, and say nothing about time.
 
 ## What's checked at run time
-That units and weights aren't negative, and that basis points are from 0 to 10,000, is checked as your code builds each `Holding`.
+That units, weights and limits aren't negative, and that basis points are from 0 to 10,000, is checked as your code builds each `Holding`.
 
 ## What's only tested
-- The wording of each failure, the demo and the example above.
-- That a million holdings can be planned for, which test/million.stet runs and times.
+- The wording of each failure, the demo and the examples above.
+- That a million holdings can be planned for, with limits and without, which test/million.stet runs and times.
 
 As a check on the claims themselves, plans for up to 24 holdings have to match a model that hands out and moves one unit at a time, ties included. For up to four holdings, they also have to be the best of every arrangement.

@@ -15,6 +15,18 @@ test "the README's example gives what it says" {
   expect plan.is_within_bands()
 }
 
+test "the README's example of limits gives what it says" {
+  warehouses = [
+    Holding { units: 380, weight: 6, tolerance: :of_target(1000), capacity: 400 },
+    Holding { units: 190, weight: 3, tolerance: :of_target(1000), capacity: 500 },
+    Holding { units: 60, weight: 1, tolerance: :of_target(1000), reserve: 80, capacity: 200 },
+  ]
+
+  plan = steering.plan(warehouses, 370)
+  expect plan.adjustments == [20, 260, 90] and plan.is_within_limits()
+  expect steering.plan(warehouses, 500) fails :no_room(470)
+}
+
 test "a number from outside can be checked before it's used" {
   expect steering.Units.of(-1) is none and steering.Units.of(0) == 0
   expect steering.BasisPoints.of(each(-1, 10_001)) is none
