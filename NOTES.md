@@ -1,18 +1,26 @@
 # Notes
 
+## Open questions
+The ticket for a smallest transfer accepts a missed band, but doesn't mention rules 7 and 9. So they still hold, and a small transfer stays where leaving it out would break one.
+- **Should a small transfer be left out even if a limit needs it?** It stays, for rule 9. Holdings of 130, 84 and 86 are ±10, and the last has a reserve of 90. With a smallest transfer of 10, it's still sent 9.
+- **Should one be left out even if a holding with no weight then gains while another has room?** It stays, for rule 7. Holdings of 60 (locked), 140 (±10) and 100 (±5) have targets of 100, and an empty one (±50) has no weight. The second sends 25 to the empty one, so with a smallest transfer of 10 it still sends 5 to the third. With 26, both are left out.
+
 ## Rules that must always hold
 1. No unit is made or lost. The adjustments add up to exactly the amount that I add or withdraw, and transfers only move units.
 2. No holding goes negative, at any point in the plan.
 3. A locked holding never changes.
 4. My addition goes to the most underweight holdings first, and my withdrawal comes from the most overweight. But an addition serves those under their reserves before the rest, and a withdrawal those over their capacities.
 5. If that leaves everything within its band, I'm not asked to transfer anything.
-6. Otherwise the transfers bring everything within its band, or as near as the locks and the limits allow, and no fewer units could do that, however the ties in rule 4 were settled.
+6. Otherwise the transfers bring everything within its band, or as near as the locks and the limits allow, and no fewer units could do that, however the ties in rule 4 were settled. This describes the transfers before any is left out.
 7. A holding with no weight gets no unit beyond its reserve, by adjustment or by transfer, if that step leaves an unlocked holding with a weight below the top of its band. This comes before rule 4.
-8. Sparing it never makes me move more units, or leaves more outside the bands.
+8. Sparing it never makes me move more units, or leaves more outside the bands. This too describes the transfers before any is left out.
 9. No adjustment or transfer takes a holding above its capacity or below its reserve, or further outside them, and no plan could leave fewer units outside the limits.
 10. A transfer only takes a holding out of its band, or further outside it, to meet another's limit.
 11. Targets are exact, lie within the limits, and add up to the total whenever a rate allows it.
 12. When I'm told the most that I can add or withdraw, that amount succeeds, and one unit more fails.
+13. A transfer of fewer units than my smallest transfer is left out, unless that would break rule 7 or 9. The rest keep their units and their order, and the adjustments, targets, bands and failures don't depend on it. With 0 or 1, none is left out.
+14. The adjustments and the transfers that I'm given lead exactly to the outcomes, and the drifts and verdicts describe those.
+15. The units that I'm told to move, and those that I'm told were left out, add up to what I'd move with no smallest transfer.
 
 ## Other rules
 - A band never reaches below 0 or above the total, unless the holding's reserve is above the total. Both ends of its band are then the reserve, whatever its tolerance.
@@ -20,3 +28,4 @@
 - They're measured from the target even while limits are being met. Of two holdings under their reserves, the one that's further under its target is filled first, though the other may be further under its reserve.
 - The most underweight holding is filled before one that's nearer its target but has a narrower band, even where that costs a transfer. With targets of 100, adding 10 to holdings of 70 (±50), 80 (±10) and 140 (±50) fills the first, and then moves 10 from the third to the second.
 - Transfers don't spread a shortage that a lock causes, except to meet a reserve. With targets of 100 (±10) and 200 locked, holdings of 90 and 10 stay as they are.
+- If a limit needs only some of several small transfers, those to a holding with no weight are left out first, and then the earlier ones. So a holding that's 2 under its reserve, and would be sent 5 and then 4, is sent the 4.
