@@ -12,6 +12,7 @@ import ./rates { has_targets }
 import ./rebalancing
 import ./targets
 import ./transfers { received, sent }
+import ./trips { Trips }
 
 pub type Holding = positions.Holding
 pub type Units = targets.Units
@@ -30,6 +31,8 @@ pub data Plan {
   transfers: List<Transfer>,
   // Where each holding ends up, after both.
   outcomes: List<Outcome>,
+  // What the transfers that were left out for being too small would have moved.
+  units_left_out: Units = 0,
 }
 
 pub data Outcome {
@@ -84,8 +87,9 @@ Problem is Shown {
   }
 }
 
-// Plans how to add the amount to the holdings, or to withdraw it if it's negative.
-pub fn plan(holdings: [Holding], amount: Int) -> Plan fails Problem {
+// Plans how to add the amount to the holdings, or to withdraw it if it's negative. Transfers of
+// fewer units than `smallest_transfer` are left out.
+pub fn plan(holdings: [Holding], amount: Int, smallest_transfer: Units = 0) -> Plan fails Problem {
   spec new_total = holdings.sum(holding => holding.units) + amount
   spec rate = rate_for(holdings, new_total)
 
@@ -270,15 +274,21 @@ pub fn plan(holdings: [Holding], amount: Int) -> Plan fails Problem {
   }
 
   midway = positions.with_units(start, adjusted)
-  final = rebalancing.rebalance(midway, total)
-  prove if (every i in 0..start.size { start[i].band.has(adjusted[i]) }) { adjusted == final } by {
+  balanced = rebalancing.rebalance(midway, total)
+  prove if (every i in 0..start.size { start[i].band.has(adjusted[i]) }) {
+    adjusted == balanced
+  } by {
     prove midway.all(position => position.band.has(position.units))
   }
 
+  full = Trips { transfers: transfers.between(adjusted, balanced), units: balanced }
+  kept = trips.leave_out_small(full, smallest_transfer)
+  final = kept.units
   proposal = Plan {
     adjustments: changes(holdings, adjusted),
-    transfers: transfers.between(adjusted, final),
+    transfers: kept.transfers,
     outcomes: outcomes(holdings, start, final),
+    units_left_out: kept.units_left_out,
   }
 
   prove every other: List<Units> {

@@ -1,0 +1,83 @@
+// Plans that have a smallest transfer.
+import steering { Holding, Plan, Transfer, Units }
+
+fn holding(units: Units, tolerance: Units = 0, weight: Units = 1) -> Holding {
+  Holding { units, weight, tolerance: :units(tolerance) }
+}
+
+fn ends(plan: Plan) -> List<Int> { plan.outcomes.map(outcome => outcome.units) }
+
+fn drifts(plan: Plan) -> List<Int> { plan.outcomes.map(outcome => outcome.drift) }
+
+fn uneven() -> List<Holding> { [holding(130, 10), holding(84, 10), holding(86, 10)] }
+
+test "a transfer of exactly the smallest size stays" {
+  plan = steering.plan(uneven(), 0, smallest_transfer: 9)
+  expect plan.transfers
+    == [Transfer { from: 0, to: 1, units: 11 }, Transfer { from: 0, to: 2, units: 9 }]
+  expect ends(plan) == [110, 95, 95] and plan.is_within_bands() and plan.units_left_out == 0
+}
+
+test "a smaller one is left out, and the outcomes say where the holdings really end" {
+  plan = steering.plan(uneven(), 0, smallest_transfer: 10)
+  expect plan.transfers == [Transfer { from: 0, to: 1, units: 11 }] and plan.units_left_out == 9
+  expect ends(plan) == [119, 95, 86] and drifts(plan) == [19, -5, -14]
+  expect plan.outcomes.map(outcome => outcome.is_within_band()) == [false, true, false]
+  expect not plan.is_within_bands()
+}
+
+test "each transfer is judged by its own units" {
+  plan = steering.plan(uneven(), 0, smallest_transfer: each(12, Int.max_value()))
+  expect plan.transfers == [] and ends(plan) == [130, 84, 86] and plan.units_left_out == 20
+}
+
+test "adjustments are made however small they are" {
+  plan = steering.plan([holding(98), holding(99), holding(100)], 3, smallest_transfer: 10)
+  expect plan.adjustments == [2, 1, 0] and plan.is_within_bands() and plan.units_left_out == 0
+}
+
+test "the transfers that stay aren't paired again" {
+  holdings = [holding(105), holding(103), holding(97), holding(95)]
+  plan = steering.plan(holdings, 0, smallest_transfer: 3)
+  expect plan.transfers
+    == [Transfer { from: 0, to: 2, units: 3 }, Transfer { from: 1, to: 3, units: 3 }]
+  expect ends(plan) == [102, 100, 100, 98] and plan.units_left_out == 2
+}
+
+test "a withdrawal is shared, or refused, as it is with no smallest transfer" {
+  holdings = [holding(150, 10), holding(120, 10), holding(85, 10)]
+  plan = steering.plan(holdings, -55, smallest_transfer: 5)
+  expect plan.adjustments == [-42, -13, 0] and plan.transfers == [] and plan.units_left_out == 5
+  expect ends(plan) == [108, 107, 85] and drifts(plan) == [8, 7, -15]
+  expect steering.plan(holdings, -356, smallest_transfer: 5) fails :not_enough(355)
+}
+
+test "a transfer beside a lock is left out once it's one unit too small" {
+  holdings = [
+    Holding { units: 700, weight: 2, tolerance: :of_total(500) },
+    Holding { units: 50, weight: 1, tolerance: :of_total(500) },
+    Holding { units: 200, weight: 1, tolerance: :of_total(500), is_locked: true },
+  ]
+
+  made = steering.plan(holdings, 50, smallest_transfer: 150)
+  expect made.adjustments == [0, 50, 0] and made.units_left_out == 0
+  expect made.transfers == [Transfer { from: 0, to: 1, units: 150 }]
+
+  skipped = steering.plan(holdings, 50, smallest_transfer: 151)
+  expect skipped.adjustments == [0, 50, 0] and skipped.transfers == []
+  expect drifts(skipped) == [200, -150, -50] and skipped.units_left_out == 150
+}
+
+test "a smallest transfer of 0 or 1 leaves nothing out" {
+  holdings = [holding(101), holding(99)]
+  plan = steering.plan(holdings, 0, smallest_transfer: each(0, 1))
+  expect plan == steering.plan(holdings, 0) and plan.units_left_out == 0
+  expect steering.plan(holdings, 0, smallest_transfer: 2).units_left_out == 1
+}
+
+test "as many units as an Int holds can be left out" {
+  most = Int.max_value()
+  holdings = [holding(most, weight: 0), holding(0), holding(0)]
+  plan = steering.plan(holdings, 0, smallest_transfer: most)
+  expect ends(plan) == [most, 0, 0] and plan.units_left_out == most
+}
