@@ -88,7 +88,7 @@ Problem is Shown {
 }
 
 // Plans how to add the amount to the holdings, or to withdraw it if it's negative. Transfers of
-// fewer units than `smallest_transfer` are left out.
+// fewer units than `smallest_transfer` are left out, unless a limit needs them.
 pub fn plan(holdings: [Holding], amount: Int, smallest_transfer: Units = 0) -> Plan fails Problem {
   spec new_total = holdings.sum(holding => holding.units) + amount
   spec rate = rate_for(holdings, new_total)
@@ -282,7 +282,7 @@ pub fn plan(holdings: [Holding], amount: Int, smallest_transfer: Units = 0) -> P
   }
 
   full = Trips { transfers: transfers.between(adjusted, balanced), units: balanced }
-  kept = trips.leave_out_small(full, smallest_transfer)
+  kept = trips.leave_out_small(midway, full, smallest_transfer)
   final = kept.units
   proposal = Plan {
     adjustments: changes(holdings, adjusted),

@@ -81,3 +81,46 @@ test "as many units as an Int holds can be left out" {
   plan = steering.plan(holdings, 0, smallest_transfer: most)
   expect ends(plan) == [most, 0, 0] and plan.units_left_out == most
 }
+
+test "a small transfer stays, whole, if a reserve needs it" {
+  var holdings = uneven()
+  holdings[2].reserve = each(87, 90)
+  plan = steering.plan(holdings, 0, smallest_transfer: 12)
+  expect plan.transfers == [Transfer { from: 0, to: 2, units: 9 }]
+  expect plan.is_within_limits() and plan.units_left_out == 11
+}
+
+test "a small transfer stays if a capacity needs it" {
+  var holdings = uneven()
+  holdings[0].capacity = 118
+  plan = steering.plan(holdings, 0, smallest_transfer: 10)
+  expect ends(plan) == [110, 95, 95] and plan.units_left_out == 0
+}
+
+test "a small transfer is left out if the limits are met without it" {
+  var holdings = uneven()
+  holdings[0].capacity = 119
+  holdings[2].reserve = 86
+  plan = steering.plan(holdings, 0, smallest_transfer: 10)
+  expect ends(plan) == [119, 95, 86] and plan.is_within_limits()
+
+  // It makes no difference that the transfer that meets the capacity comes later.
+  expect ends(steering.plan(holdings.reversed(), 0, smallest_transfer: 10)) == [86, 95, 119]
+}
+
+test "a small transfer stays even if it can only meet part of a reserve" {
+  holdings = [
+    Holding { ..holding(100), is_locked: true },
+    holding(3),
+    Holding { ..holding(0), reserve: 20 },
+  ]
+
+  plan = steering.plan(holdings, 0, smallest_transfer: 10)
+  expect ends(plan) == [100, 0, 3] and not plan.is_within_limits()
+}
+
+test "of two small transfers that could each meet a reserve, the earlier is left out" {
+  holdings = [holding(105), holding(104), Holding { ..holding(91), reserve: 93 }]
+  plan = steering.plan(holdings, 0, smallest_transfer: 10)
+  expect plan.transfers == [Transfer { from: 1, to: 2, units: 4 }] and plan.units_left_out == 5
+}
