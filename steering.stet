@@ -50,7 +50,8 @@ pub fn Outcome.is_within_band(self) -> Bool {
   @band.has(@units)
 }
 
-// This can only be false if a holding is locked, or the limits keep the targets from adding up.
+// This can only be false if a transfer was left out, a holding is locked, or the limits keep the
+// targets from adding up.
 pub fn Plan.is_within_bands(self) -> Bool { @outcomes.all(outcome => outcome.is_within_band()) }
 
 pub fn Outcome.is_within_limits(self) -> Bool {
@@ -88,7 +89,8 @@ Problem is Shown {
 }
 
 // Plans how to add the amount to the holdings, or to withdraw it if it's negative. Transfers of
-// fewer units than `smallest_transfer` are left out, unless a limit needs them.
+// fewer units than `smallest_transfer` are left out, unless a limit needs them, or a holding with
+// no weight would then gain ahead of one with a weight.
 pub fn plan(holdings: [Holding], amount: Int, smallest_transfer: Units = 0) -> Plan fails Problem {
   spec new_total = holdings.sum(holding => holding.units) + amount
   spec rate = rate_for(holdings, new_total)

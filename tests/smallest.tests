@@ -124,3 +124,46 @@ test "of two small transfers that could each meet a reserve, the earlier is left
   plan = steering.plan(holdings, 0, smallest_transfer: 10)
   expect plan.transfers == [Transfer { from: 1, to: 2, units: 4 }] and plan.units_left_out == 5
 }
+
+// The second holding is 30 over its band. The third takes what it has room for, and the last, which
+// is being retired, takes the rest.
+fn retiring(room: Units) -> List<Holding> {
+  [
+    Holding { ..holding(60, 50), is_locked: true },
+    holding(140, 10),
+    holding(100, room),
+    holding(0, 50, weight: 0),
+  ]
+}
+
+test "a small transfer stays if a holding with no weight would otherwise gain ahead of its taker" {
+  plan = steering.plan(retiring(room: 5), 0, smallest_transfer: each(10, 25))
+  expect ends(plan) == [60, 110, 105, 25] and plan.units_left_out == 0
+}
+
+test "it's left out once the transfer to the holding with no weight is" {
+  plan = steering.plan(retiring(room: 5), 0, smallest_transfer: 26)
+  expect plan.transfers == [] and plan.units_left_out == 30
+}
+
+test "it's left out if the holding with no weight only gets its reserve" {
+  holdings = [holding(130), holding(95), Holding { ..holding(0, weight: 0), reserve: 25 }]
+  expect ends(steering.plan(holdings, 0, smallest_transfer: each(10, 26))) == [105, 95, 25]
+}
+
+test "a small transfer to a holding with no weight is left out like any other" {
+  expect ends(steering.plan(retiring(room: 25), 0, smallest_transfer: 10)) == [60, 115, 125, 0]
+}
+
+test "if a capacity needs one of two small transfers, it's the one to a holding with a weight" {
+  var holdings = retiring(room: 5)
+  holdings[1].capacity = 135
+  expect ends(steering.plan(holdings, 0, smallest_transfer: 26)) == [60, 135, 105, 0]
+  expect ends(steering.plan(holdings.reversed(), 0, smallest_transfer: 26)) == [0, 105, 135, 60]
+}
+
+test "if a capacity needs the one to a holding with no weight, both stay" {
+  var holdings = retiring(room: 5)
+  holdings[1].capacity = 134
+  expect ends(steering.plan(holdings, 0, smallest_transfer: 26)) == [60, 110, 105, 25]
+}
