@@ -1,9 +1,11 @@
 // Plans for a million holdings, whose units come to nearly the most that an Int can hold. They have
-// no limits at first, and then each has a reserve and a capacity.
+// no limits at first, and then each has a reserve and a capacity. Each plan is made again with a
+// smallest transfer.
 import random
-import steering { Holding }
+import steering { Holding, Plan }
 
 const count = 1_000_000
+const smallest_transfer = 2_000_000_000_000
 
 fn can_plan(name: Str, holdings: [Holding]) -> Bool {
   for amount in [1_000_000_000_000_000_000, -1_000_000_000_000_000_000] {
@@ -13,10 +15,23 @@ fn can_plan(name: Str, holdings: [Holding]) -> Bool {
     Console.print("{amount}, {name}: {plan.transfers.size} transfers in {elapsed}")
     if plan.adjustments.sum() != amount { return false }
     if not (plan.is_within_bands() and plan.is_within_limits()) { return false }
+    if not can_leave_out(holdings, amount, plan) { return false }
   }
 
   true
 }
+
+fn can_leave_out(holdings: [Holding], amount: Int, full: Plan) -> Bool {
+  started = Clock.monotonic()
+  plan = steering.plan(holdings, amount, smallest_transfer)
+  elapsed = Clock.monotonic() - started
+  Console.print("  with a smallest transfer: {plan.transfers.size} transfers in {elapsed}")
+  plan.units_left_out > 0
+    and plan.units_left_out == units_moved(full) - units_moved(plan)
+    and plan.is_within_limits()
+}
+
+fn units_moved(plan: Plan) -> Int { plan.transfers.sum(transfer => transfer.units) }
 
 fn main() -> u8 {
   var rng = random.new(1)

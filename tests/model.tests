@@ -2,7 +2,7 @@
 // time. For small plans, that's checked by trying every arrangement of the units. The model uses
 // only the package's data types.
 import sim
-import steering { Holding, Plan }
+import steering { Holding, Plan, Transfer }
 
 // The targets are multiplied by the scale, to make them whole.
 data Model {
@@ -190,6 +190,48 @@ fn Model.arrangements(self) -> List<List<Int>> {
   partial.filter(units => units.sum() == @total)
 }
 
+// Where the transfers lead, if they're made in order.
+fn carry_out(before: [Int], transfers: [Transfer]) -> List<Int> {
+  var units = copy before
+  for transfer in transfers {
+    units[transfer.from] -= transfer.units
+    units[transfer.to] += transfer.units
+    expect units[transfer.from] >= 0
+  }
+
+  units
+}
+
+// Whether a holding with no weight only gains beyond its reserve if the others' bands end full.
+fn Model.spares_weightless(self, before: [Int], transfers: [Transfer]) -> Bool {
+  after = carry_out(before, transfers)
+  up_to(before.size).all(i => @refill(before, i, after[i]) == 0)
+    or @unlocked().all(i => @holdings[i].weight == 0 or after[i] >= @bands[i].1)
+}
+
+fn Model.breach_after(self, before: [Int], transfers: [Transfer]) -> Int {
+  after = carry_out(before, transfers)
+  up_to(before.size).sum(i => @breach(i, after[i]))
+}
+
+// Strikes out every small transfer. If that breaks a rule, it strikes them out one at a time
+// instead, starting with those to a holding with no weight.
+fn Model.worthwhile(self, before: [Int], full: [Transfer], smallest: Int) -> List<Transfer> {
+  breach = @breach_after(before, full)
+  large = full.filter(transfer => transfer.units >= smallest)
+  if @breach_after(before, large) == breach and @spares_weightless(before, large) { return large }
+
+  var kept = copy full
+  small = full.filter(transfer => transfer.units < smallest)
+  for transfer in small.sorted_by(it => @holdings[it.to].weight > 0) {
+    rest = kept.filter(other => other != transfer)
+    is_sparing = @holdings[transfer.to].weight == 0 or @spares_weightless(before, rest)
+    if is_sparing and @breach_after(before, rest) == breach { kept = rest }
+  }
+
+  kept
+}
+
 fn up_to(end: Int) -> List<Int> { List.filled_by(end, i => i) }
 
 type Search = unit_by_unit | exhaustive
@@ -218,26 +260,37 @@ fn compare(plan: Plan, model: Model, amount: Int, search: Search) {
   adjusted = model.adjusted(amount)
   expect plan.adjustments == up_to(adjusted.size).map(i => adjusted[i] - model.holdings[i].units)
 
-  var final = copy adjusted
-  for transfer in plan.transfers {
-    final[transfer.from] -= transfer.units
-    final[transfer.to] += transfer.units
-    expect final[transfer.from] >= 0
-  }
-
+  final = carry_out(adjusted, plan.transfers)
   expect final == model.rebalanced(adjusted)
   if search is :exhaustive {
     expect model.arrangements().min_by(units => model.cost(adjusted, units)) == final
   }
 
-  (breach, overshoot, moved, _, _, _) = model.cost(adjusted, final)
-  expect plan.transfers.sum(transfer => transfer.units) == moved
-  expect plan.is_within_bands() == (overshoot == 0)
-  expect plan.is_within_limits() == (breach == 0)
+  (breach, _, moved, _, _, _) = model.cost(adjusted, final)
+  expect plan.transfers.sum(transfer => transfer.units) == moved and plan.units_left_out == 0
+  compare_report(plan, model, final)
   expect plan.is_within_bands()
     or model.holdings.any(holding => holding.is_locked)
     or model.targets.sum() != model.total * model.scale
 
+  // These fall on both sides of the size of a middling transfer.
+  sizes = plan.transfers.map(transfer => transfer.units).sorted()
+  middle = sizes.get(sizes.size / 2) else 1
+  for smallest in [1, middle, middle + 1, Int.max_value()] {
+    thinned = steering.plan(model.holdings, amount, smallest)
+    expect thinned.adjustments == plan.adjustments
+    expect thinned.transfers == model.worthwhile(adjusted, plan.transfers, smallest)
+    expect thinned.transfers.sum(transfer => transfer.units) + thinned.units_left_out == moved
+    expect model.breach_after(adjusted, thinned.transfers) == breach
+    expect model.spares_weightless(adjusted, thinned.transfers)
+    compare_report(thinned, model, carry_out(adjusted, thinned.transfers))
+  }
+}
+
+fn compare_report(plan: Plan, model: Model, final: [Int]) {
+  all = up_to(final.size)
+  expect plan.is_within_bands() == all.all(i => model.overshoot(i, final[i]) == 0)
+  expect plan.is_within_limits() == all.all(i => model.breach(i, final[i]) == 0)
   for i, outcome in plan.outcomes {
     expect outcome.units == final[i]
     expect outcome.drift == model.excess(i, final[i]) / model.scale
