@@ -147,7 +147,7 @@ pub fn plan(holdings: [Holding], amount: Int, smallest_transfer: Units = 0) -> P
       and (every i, holding in holdings {
         result.outcomes[i].band.has(holding.units + result.adjustments[i])
       }) {
-    result.transfers.is_empty()
+    result.transfers.is_empty() and result.is_full()
   }
 
   claim if succeeds and not result.transfers.is_empty() {
@@ -157,9 +157,23 @@ pub fn plan(holdings: [Holding], amount: Int, smallest_transfer: Units = 0) -> P
 
   claim if succeeds { transfers.are_in_order(result.transfers) }
 
-  // No other plan ends nearer to the limits, none that ends as near is nearer to the bands, and no
-  // transfers that do as well on both move fewer units.
+  // The plan is worked out with no smallest transfer, and then a small one only stays for a reason.
+  claim if succeeds { result.comes_from_draft(holdings, amount, smallest_transfer) }
+  claim if succeeds { result.needs_each_under(holdings, smallest_transfer) }
+  claim if succeeds and smallest_transfer <= 1 { result.is_full() }
+
+  // Whatever is left out, no other plan ends nearer to the limits.
   claim if succeeds {
+    every other: List<Units> {
+      if is_reachable(holdings, amount, other) {
+        result.cost().0 <= result.cost_of(holdings, other).0
+      }
+    }
+  }
+
+  // If nothing is, none that ends as near is nearer to the bands, and no transfers that do as well
+  // on both move fewer units.
+  claim if succeeds and result.is_full() {
     every other: List<Units> {
       if is_reachable(holdings, amount, other) { result.cost() <= result.cost_of(holdings, other) }
     }
@@ -167,7 +181,7 @@ pub fn plan(holdings: [Holding], amount: Int, smallest_transfer: Units = 0) -> P
 
   // Of all those that do as well, these give to the most underweight and take from the most
   // overweight, except that they give to a holding with no weight last.
-  claim if succeeds {
+  claim if succeeds and result.is_full() {
     every other: List<Units> {
       if is_reachable(holdings, amount, other)
           and result.cost() == result.cost_of(holdings, other) {
@@ -177,7 +191,7 @@ pub fn plan(holdings: [Holding], amount: Int, smallest_transfer: Units = 0) -> P
   }
 
   // No other adjustments that keep to the order would cost less, however they settled its ties.
-  claim if succeeds {
+  claim if succeeds and result.is_full() {
     every rival: List<Units> {
       every other: List<Units> {
         if result.could_adjust_to(holdings, amount, rate, rival)
@@ -201,14 +215,16 @@ pub fn plan(holdings: [Holding], amount: Int, smallest_transfer: Units = 0) -> P
   claim if succeeds { result.strays_only_for_limits(holdings) }
 
   // The verdict is the one that the tolerances and limits give. Only a lock can make it false, or
-  // limits that keep the targets from adding up.
+  // limits that keep the targets from adding up, or a transfer that was left out.
   claim if succeeds {
     result.is_within_bands() == every i, holding in holdings {
       is_tolerated(holding, new_total, rate, result.outcomes[i].units)
     }
   }
 
-  claim if succeeds and is_unhindered(holdings, new_total, rate) { result.is_within_bands() }
+  claim if succeeds and result.is_full() and is_unhindered(holdings, new_total, rate) {
+    result.is_within_bands()
+  }
 
   claim if succeeds {
     every i, outcome in result.outcomes {
@@ -239,7 +255,7 @@ pub fn plan(holdings: [Holding], amount: Int, smallest_transfer: Units = 0) -> P
   claim if succeeds { result.spares_weightless(holdings) }
 
   // Sparing it is free. No plan that added less to the others, and more to it, would cost less.
-  claim if succeeds {
+  claim if succeeds and result.is_full() {
     every rival: List<Units> {
       every other: List<Units> {
         if result.could_refill_to(holdings, amount, rival)
@@ -277,24 +293,32 @@ pub fn plan(holdings: [Holding], amount: Int, smallest_transfer: Units = 0) -> P
 
   midway = positions.with_units(start, adjusted)
   balanced = rebalancing.rebalance(midway, total)
+  spec best = balanced
   prove if (every i in 0..start.size { start[i].band.has(adjusted[i]) }) {
     adjusted == balanced
   } by {
     prove midway.all(position => position.band.has(position.units))
   }
 
+  prove transfers.units_moved(adjusted, balanced) <= adjusted.sum()
   full = Trips { transfers: transfers.between(adjusted, balanced), units: balanced }
   kept = trips.leave_out_small(midway, full, smallest_transfer)
-  final = kept.units
+  spec made = kept
+  spec final = kept.units
+  proof trips.fewer_than_changed(midway, kept)
+  proof trips.rules_survive(midway, final, best)
+
   proposal = Plan {
     adjustments: changes(holdings, adjusted),
     transfers: kept.transfers,
-    outcomes: outcomes(holdings, start, final),
+    outcomes: outcomes(holdings, start, kept.units),
     units_left_out: kept.units_left_out,
   }
 
+  proof small_are_needed(holdings, amount, smallest_transfer, proposal, midway, made)
+  proof limits_come_first(holdings, amount, proposal, midway, final, best)
   prove every other: List<Units> {
-    if is_reachable(holdings, amount, other) {
+    if proposal.is_full() and is_reachable(holdings, amount, other) {
       proposal.cost() <= proposal.cost_of(holdings, other)
     }
   } by {
@@ -304,7 +328,8 @@ pub fn plan(holdings: [Holding], amount: Int, smallest_transfer: Units = 0) -> P
   }
 
   prove every other: List<Units> {
-    if is_reachable(holdings, amount, other)
+    if proposal.is_full()
+        and is_reachable(holdings, amount, other)
         and proposal.cost() == proposal.cost_of(holdings, other) {
       proposal.is_fairer_than(holdings, rate, other)
     }
@@ -316,7 +341,9 @@ pub fn plan(holdings: [Holding], amount: Int, smallest_transfer: Units = 0) -> P
     same_fairness(holdings, total, rate, proposal, start, midway, final, other)
   }
 
-  prove if is_unhindered(holdings, total, rate) { proposal.is_within_bands() } by {
+  prove if proposal.is_full() and is_unhindered(holdings, total, rate) {
+    proposal.is_within_bands()
+  } by {
     bands_can_be_met(holdings, total, rate, start, midway)
     prove rebalancing.has_room(midway, total)
     prove midway.all(position => not position.is_locked)
@@ -336,6 +363,19 @@ pub fn plan(holdings: [Holding], amount: Int, smallest_transfer: Units = 0) -> P
   }
 
   proposal
+}
+
+// A smallest transfer only takes smaller ones out of the full plan, and accounts for their units.
+// Both lists are in the one order that `are_in_order` allows, so the rest keep their places.
+pub proof fn only_small_transfers_go(holdings: [Holding], amount: Int, smallest: Units) {
+  claim (plan(holdings, amount, smallest) succeeds) == (plan(holdings, amount) succeeds)
+  claim if plan(holdings, amount) fails problem {
+    plan(holdings, amount, smallest) fails other and other == problem
+  }
+
+  claim if (plan(holdings, amount) succeeds) and (plan(holdings, amount, smallest) succeeds) {
+    plan(holdings, amount, smallest).is_part_of(plan(holdings, amount), smallest)
+  }
 }
 
 // A caller who's told that there's not enough can withdraw that many units, and not one more.
@@ -418,6 +458,28 @@ pub spec fn rate_for(holdings: [Holding], total: Int) -> Rate {
   }
 }
 
+// Whether the plan is the one that the holdings and the amount alone lead to, less small transfers.
+pub spec fn Plan.comes_from_draft(self, holdings: [Holding], amount: Int, smallest: Int) -> Bool {
+  if not (has_targets(holdings) and can_change(holdings, amount)) { return false }
+  total = holdings.sum(holding => holding.units) + amount
+  start = positions.locate(holdings, total, rates.common_rate(holdings, total))
+  if not (start.sum(position => position.emptiest())
+      <= total
+      <= start.sum(position => position.fullest())) {
+    return false
+  }
+
+  adjusted = if amount > 0 {
+    adjustments.add(start, total)
+  } else {
+    adjustments.withdraw(start, total)
+  }
+
+  draft =
+    transfers.between(adjusted, rebalancing.rebalance(positions.with_units(start, adjusted), total))
+  @adjustments == changes(holdings, adjusted) and @leaves_out_of(draft, smallest)
+}
+
 // Whether nothing is locked, and the targets add up to the total.
 pub spec fn is_unhindered(holdings: [Holding], total: Int, rate: Rate) -> Bool {
   holdings.all(holding => not holding.is_locked) and rates.adds_up(holdings, total, rate)
@@ -474,6 +536,45 @@ pub spec fn is_reachable(holdings: [Holding], amount: Int, units: [Units]) -> Bo
     and every i, holding in holdings {
       if holding.is_locked { units[i] == holding.units }
     }
+}
+
+// Whether no transfer was left out.
+pub spec fn Plan.is_full(self) -> Bool { @units_left_out == 0 }
+
+pub spec fn Plan.is_part_of(self, full: Plan, smallest: Int) -> Bool {
+  @adjustments == full.adjustments and @leaves_out_of(full.transfers, smallest)
+}
+
+// Whether it has these transfers and no others, but for small ones whose units it accounts for.
+pub spec fn Plan.leaves_out_of(self, full: [Transfer], smallest: Int) -> Bool {
+  (every transfer in @transfers { full.has(transfer) })
+    and (every transfer in full { transfer.units < smallest or @transfers.has(transfer) })
+    and @transfers.sum(transfer => transfer.units) + @units_left_out
+      == full.sum(transfer => transfer.units)
+}
+
+// Without any one of its transfers of fewer units than this, the taker would end under its reserve
+// or the giver over its capacity. Or else the taker has a weight, and would have room in its band
+// while a holding with no weight gains beyond its reserve.
+pub spec fn Plan.needs_each_under(self, holdings: [Holding], smallest: Int) -> Bool {
+  holdings.size == @outcomes.size and every transfer in @transfers {
+    Transfer { from, to, units } = transfer
+    from < holdings.size
+      and to < holdings.size
+      and if units < smallest {
+        @outcomes[to].units - units < holdings[to].reserve
+          or (holdings[from].capacity is some(most) and @outcomes[from].units + units > most)
+          or (holdings[to].weight > 0
+            and @outcomes[to].units - units < @outcomes[to].band.high
+            and @refills_weightless(holdings))
+      }
+  }
+}
+
+pub spec fn Plan.refills_weightless(self, holdings: [Holding]) -> Bool {
+  holdings.size == @outcomes.size and any i, holding in holdings {
+    holding.weight == 0 and received(@transfers, i) > 0 and @outcomes[i].units > holding.reserve
+  }
 }
 
 // The units that the plan leaves outside the limits, then those outside the bands, and then those

@@ -55,7 +55,10 @@ pub fn between(before: [Units], after: [Units]) -> List<Transfer> {
     invariant transfers.sum(transfer => transfer.units) == units_moved(before, current)
     invariant if before == after { transfers.is_empty() }
 
-    invariant every transfer in transfers { transfer.from <= from and transfer.to <= to }
+    invariant every transfer in transfers {
+      transfer.from <= from and transfer.to <= to and (transfer.from < from or transfer.to < to)
+    }
+
     invariant are_in_order(transfers)
 
     // Each transfer settles at least one holding, and the last settles two.
@@ -94,9 +97,14 @@ pub spec fn received(transfers: [Transfer], holding: Int) -> Int {
 }
 
 pub spec fn are_in_order(transfers: [Transfer]) -> Bool {
-  every i in 1..transfers.size {
-    transfers[i - 1].from <= transfers[i].from and transfers[i - 1].to <= transfers[i].to
-  }
+  every i in 1..transfers.size { precedes(transfers[i - 1], transfers[i]) }
+}
+
+// Neither end goes back in the list of holdings, and at least one moves on.
+pub spec fn precedes(earlier: Transfer, later: Transfer) -> Bool {
+  earlier.from <= later.from
+    and earlier.to <= later.to
+    and (earlier.from < later.from or earlier.to < later.to)
 }
 
 // The units that have to leave a holding, to get from one arrangement to another.

@@ -34,6 +34,50 @@ proof fn same_measures(
     )
 }
 
+proof fn limits_come_first(
+  holdings: [Holding],
+  amount: Int,
+  proposal: Plan,
+  midway: [Position],
+  final: [Units],
+  best: [Units],
+) {
+  require is_midway(holdings, amount, proposal, midway), final.size == holdings.size
+  require every i in 0..holdings.size { proposal.outcomes[i].units == final[i] }
+  require rebalancing.breach(midway, final) <= rebalancing.breach(midway, best)
+  require every other: List<Units> {
+    if rebalancing.is_arrangement(midway, other) { rebalancing.is_as_good(midway, best, other) }
+  }
+
+  claim every other: List<Units> {
+    if is_reachable(holdings, amount, other) {
+      proposal.cost().0 <= proposal.cost_of(holdings, other).0
+    }
+  } by {
+    prove rebalancing.is_arrangement(midway, other)
+    prove rebalancing.is_as_good(midway, best, other)
+    prove proposal.cost().0 == rebalancing.breach(midway, final)
+    prove proposal.cost_of(holdings, other).0 == rebalancing.breach(midway, other)
+  }
+}
+
+proof fn small_are_needed(
+  holdings: [Holding],
+  amount: Int,
+  smallest: Int,
+  proposal: Plan,
+  midway: [Position],
+  kept: Trips,
+) {
+  require is_midway(holdings, amount, proposal, midway), kept.start_from(midway)
+  require kept.are_all_needed(midway, smallest, trips.refills(midway, kept.units))
+  require proposal.transfers == kept.transfers
+  require every i in 0..holdings.size { proposal.outcomes[i].units == kept.units[i] }
+  claim proposal.needs_each_under(holdings, smallest)
+
+  prove if trips.refills(midway, kept.units) { proposal.refills_weightless(holdings) }
+}
+
 proof fn same_fairness(
   holdings: [Holding],
   total: Int,

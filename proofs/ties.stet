@@ -20,12 +20,15 @@ proof fn no_rival_costs_less(
     midway[i].units == adjusted[i] and proposal.outcomes[i].units == final[i]
   }
 
-  require proposal.transfers.sum(transfer => transfer.units)
-    == transfers.units_moved(adjusted, final)
-  require rebalancing.beats_rivals(midway, final)
+  require if proposal.is_full() {
+    proposal.transfers.sum(transfer => transfer.units) == transfers.units_moved(adjusted, final)
+      and rebalancing.beats_rivals(midway, final)
+  }
+
   claim every rival: List<Units> {
     every other: List<Units> {
-      if is_rival(holdings, amount, rate, proposal, rival)
+      if proposal.is_full()
+          and is_rival(holdings, amount, rate, proposal, rival)
           and is_reachable(holdings, amount, other) {
         proposal.cost() <= proposal.cost_between(rival, other)
       }
