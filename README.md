@@ -48,6 +48,27 @@ fn main() {
 }
 ```
 
+To save trips, give a `smallest_transfer`. The plan leaves out smaller ones, and says what they would have moved.
+
+```stet
+import local/steering { Holding }
+
+fn main() {
+  shops = [
+    Holding { units: 130, weight: 1, tolerance: :units(10) },
+    Holding { units: 84, weight: 1, tolerance: :units(10) },
+    Holding { units: 86, weight: 1, tolerance: :units(10) },
+  ]
+
+  // In full, the first would send 11 to the second and 9 to the third.
+  plan = steering.plan(shops, 0, smallest_transfer: 10)
+  Console.print("{plan.transfers.map(transfer => transfer.units)}")  // [11]
+  Console.print("{plan.outcomes.map(outcome => outcome.units)}")  // [119, 95, 86]
+  Console.print("{plan.is_within_bands()}")  // false
+  Console.print("{plan.units_left_out}")  // 9
+}
+```
+
 demo/main.stet is a longer example. A plan for a million holdings takes a second or two, and up to a second more with limits.
 
 ## What you give it
@@ -79,12 +100,20 @@ Each target is the holding's weight times one common rate, raised to its reserve
 
 Limits come before bands. An addition first brings holdings up to their reserves, and a withdrawal first brings them down to their capacities. A transfer may take one holding out of its band to meet another's limit. If a lock or the total keeps a holding outside its limits, you still get a plan, and `is_within_limits()` is false.
 
+## The smallest transfer
+It's a whole number from 0 up, and 0 by default. The *full plan*, which is the one that you'd get without it, is worked out first. Transfers of fewer units are then left out, which may leave a holding outside its band. The rest keep their units and their order, and adjustments are made however small they are. The outcomes and the verdicts describe where the holdings really end.
+
+A small transfer stays, whole, in two cases:
+- **A limit needs it.** Without it, its taker would end under its reserve, or its giver over its capacity.
+- **It has to come before a holding with no weight.** The transfers take such a holding beyond its reserve, and without this one, its taker, which has a weight, would end below the top of its band.
+
 ## What you get
 | Field of the `Plan` | What it holds |
 |-|-|
 | `adjustments` | What to add to each holding, in the order that you gave them. Make these first. |
 | `transfers` | `units` to move `from` one index `to` another, in any order. They go only as far as the bands require, and not all the way to the targets. |
 | `outcomes` | Each holding's final `units`, its `band`, its `reserve` and `capacity`, and its `drift`: the whole units that it's over its target, or under if negative. |
+| `units_left_out` | What the transfers that were left out would have moved. |
 
 The plan has `is_within_bands()` and `is_within_limits()`, and each outcome has its own `is_within_band()` and `is_within_limits()`.
 
@@ -102,7 +131,7 @@ A holding that's already past the limit counts as 0 toward `available` or `room`
 If several apply, `:reserve_above_capacity` comes first, then `:no_weight`, then `:too_large` for the holdings as they are, then `:not_enough` or `:all_locked`, then `:too_large` for the new total, and last `:no_room`.
 
 ## What's proved
-These hold for every call of `plan`, with any number of holdings and any amounts.
+These hold for every call of `plan`, with any number of holdings, any amounts and any smallest transfer.
 
 **Failures**
 - It returns a plan unless one of the six cases above applies, and then fails with the first that does. It never panics or runs forever.
@@ -126,17 +155,25 @@ These hold for every call of `plan`, with any number of holdings and any amounts
 
 **Transfers**
 - If the adjustments leave everything within its band, there are no transfers.
-- If nothing is locked and the targets add up to the total, every holding ends within its band.
-- Given the adjustments, no other transfers that do as well on the limits leave fewer units outside the bands, and none that do as well on both move fewer units. Nor would any if a tie in the adjustments were settled another way.
-- Of all the transfers that are as good on all three counts, the plan's take from the most overweight holdings and give to the most underweight, except that one with no weight is last once it has its reserve. In a tie, the earlier holding ends with the odd unit.
 - The transfers only take a holding out of its band, or further outside it, to meet a limit. If they take one under its band, every unit moved goes toward a reserve. If they take one over, every unit moved was over a capacity.
 - If there are any, there are fewer transfers than holdings that they change.
 - Holdings that give are paired with those that take in the order of the list.
 
+**Transfers, when none is left out**
+- If nothing is locked and the targets add up to the total, every holding ends within its band.
+- Given the adjustments, no other transfers that do as well on the limits leave fewer units outside the bands, and none that do as well on both move fewer units. Nor would any if a tie in the adjustments were settled another way.
+- Of all the transfers that are as good on all three counts, the plan's take from the most overweight holdings and give to the most underweight, except that one with no weight is last once it has its reserve. In a tie, the earlier holding ends with the odd unit.
+
+**The smallest transfer**
+- It changes no failure, adjustment, target or band. With 0 or 1, nothing is left out.
+- Every transfer is one of the full plan's, in the same order, and all those of at least that size are there.
+- The units moved and `units_left_out` add up to what the full plan moves.
+- A smaller transfer only stays in one of the two cases above.
+
 **Holdings with no weight**
 - One gets no unit beyond its reserve from the adjustments, or from the transfers, if that step leaves an unlocked holding with a weight below the top of its band.
 - With a tolerance of `:units(0)`, it gets none if that step leaves such a holding below its capacity, or if one has no capacity.
-- Sparing it costs nothing. If it were given some of what an addition gives the holdings with a weight, no transfers from there would do better on the limits, then the bands, and then the units moved. Nor would transfers that gave it more.
+- When no transfer is left out, sparing it costs nothing. If it were given some of what an addition gives the holdings with a weight, no transfers from there would do better on the limits, then the bands, and then the units moved. Nor would transfers that gave it more.
 
 **The report**
 - `is_within_bands()` is true exactly when every holding ends within its limits, and either within its tolerance or less than a unit from its target.
@@ -146,13 +183,15 @@ These hold for every call of `plan`, with any number of holdings and any amounts
 ## Where the proofs stop
 - The transfers are the smallest for adjustments that serve the furthest from target first. Adjustments that broke that order might need fewer (see NOTES.md).
 - The units moved are the fewest possible, but the number of transfers may not be. Giving 5 and 3 to holdings that need 3 and 5 takes three, where two would do.
+- None of the small transfers that stay could be left out as well, but another choice of them might take fewer trips.
 - The proofs assume that memory doesn't run out, and say nothing about time.
 
 ## What's checked at run time
-That units, weights and limits aren't negative, and that basis points are from 0 to 10,000, is checked as your code builds each `Holding`.
+That units, weights and limits aren't negative, and that basis points are from 0 to 10,000, is checked as your code builds each `Holding`. That the smallest transfer isn't negative is checked as you call `plan`.
 
 ## What's only tested
 - The wording of each failure, the demo and the examples above.
-- That a million holdings can be planned for, with limits and without, which test/million.stet runs and times.
+- Which small transfers stay, when a limit needs only some of them (see NOTES.md).
+- That a million holdings can be planned for, with and without limits and a smallest transfer, which test/million.stet runs and times.
 
-As a check on the claims themselves, plans for up to 24 holdings have to match a model that hands out and moves one unit at a time, ties included. For up to four holdings, they also have to be the best of every arrangement.
+As a check on the claims themselves, plans for up to 24 holdings have to match a model that hands out and moves one unit at a time, ties included. For up to four holdings, they also have to be the best of every arrangement. Each is then compared again with several smallest transfers.

@@ -27,6 +27,19 @@ test "the README's example of limits gives what it says" {
   expect steering.plan(warehouses, 500) fails :no_room(470)
 }
 
+test "the README's example of a smallest transfer gives what it says" {
+  shops = [
+    Holding { units: 130, weight: 1, tolerance: :units(10) },
+    Holding { units: 84, weight: 1, tolerance: :units(10) },
+    Holding { units: 86, weight: 1, tolerance: :units(10) },
+  ]
+
+  plan = steering.plan(shops, 0, smallest_transfer: 10)
+  expect plan.transfers.map(transfer => transfer.units) == [11]
+  expect plan.outcomes.map(outcome => outcome.units) == [119, 95, 86]
+  expect not plan.is_within_bands() and plan.units_left_out == 9
+}
+
 test "a number from outside can be checked before it's used" {
   expect steering.Units.of(-1) is none and steering.Units.of(0) == 0
   expect steering.BasisPoints.of(each(-1, 10_001)) is none
