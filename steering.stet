@@ -337,7 +337,6 @@ pub fn plan(holdings: [Holding], amount: Int, smallest_transfer: Units = 0) -> P
     prove rebalancing.is_arrangement(midway, other)
     same_measures(holdings, proposal, midway, adjusted, final, other)
     prove rebalancing.is_as_good(midway, other, final)
-    prove rebalancing.is_fairer(midway, final, other)
     same_fairness(holdings, total, rate, proposal, start, midway, final, other)
   }
 
@@ -345,9 +344,7 @@ pub fn plan(holdings: [Holding], amount: Int, smallest_transfer: Units = 0) -> P
     proposal.is_within_bands()
   } by {
     bands_can_be_met(holdings, total, rate, start, midway)
-    prove rebalancing.has_room(midway, total)
     prove midway.all(position => not position.is_locked)
-    prove every i in 0..start.size { start[i].band.has(final[i]) }
     prove every outcome in proposal.outcomes { outcome.is_within_band() }
   }
 

@@ -55,7 +55,6 @@ proof fn limits_come_first(
     }
   } by {
     prove rebalancing.is_arrangement(midway, other)
-    prove rebalancing.is_as_good(midway, best, other)
     prove proposal.cost().0 == rebalancing.breach(midway, final)
     prove proposal.cost_of(holdings, other).0 == rebalancing.breach(midway, other)
   }

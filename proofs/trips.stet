@@ -15,8 +15,6 @@ pub proof fn rules_survive(positions: [Position], units: [Units], full: [Units])
   // If a holding is taken over its band, a capacity needs every unit, so none was left out.
   prove if (any i, position in positions { full[i] > max(position.units, position.band.high) }) {
     units == full
-  } by {
-    prove every i in 0..units.size { units[i] <= full[i] }
   }
 }
 
@@ -33,6 +31,7 @@ pub proof fn fewer_than_changed(positions: [Position], trips: Trips) {
       trips.units[transfer.from] < positions[transfer.from].units
         and trips.units[transfer.to] > positions[transfer.to].units
     } by {
+      // Its units are part of what its giver sends, and of what its taker receives.
       prove sent(trips.transfers, transfer.from) >= transfer.units
       prove received(trips.transfers, transfer.to) >= transfer.units
     }
@@ -69,9 +68,6 @@ proof fn each_brings_a_holding(
     each_brings_a_holding(positions, units, transfers, at - 1)
     ends_grow(positions, units, transfers[at - 1].from + 1, transfers[at].from + 1)
     ends_grow(positions, units, transfers[at - 1].to + 1, transfers[at].to + 1)
-  } else {
-    ends_grow(positions, units, 0, transfers[at].from + 1)
-    ends_grow(positions, units, 0, transfers[at].to + 1)
   }
 }
 
