@@ -105,7 +105,7 @@ It's a whole number from 0 up, and 0 by default. The *full plan*, which is the o
 
 A small transfer stays, whole, in two cases:
 - **A limit needs it.** Without it, its taker would end under its reserve, or its giver over its capacity.
-- **It has to come before a holding with no weight.** The transfers take such a holding beyond its reserve, and without this one, its taker, which has a weight, would end below the top of its band.
+- **It has to come before a holding with no weight.** Some transfer takes a holding with no weight beyond its reserve, and this one is needed to bring a holding with a weight to the top of its band. The two needn't share a giver, so one such transfer can keep every small one in the plan.
 
 ## What you get
 | Field of the `Plan` | What it holds |
@@ -131,7 +131,7 @@ A holding that's already past the limit counts as 0 toward `available` or `room`
 If several apply, `:reserve_above_capacity` comes first, then `:no_weight`, then `:too_large` for the holdings as they are, then `:not_enough` or `:all_locked`, then `:too_large` for the new total, and last `:no_room`.
 
 ## What's proved
-These hold for every call of `plan`, with any number of holdings, any amounts and any smallest transfer.
+These hold for every call of `plan`, with any number of holdings and any amounts. They hold with any smallest transfer too, except under "When no transfer is left out".
 
 **Failures**
 - It returns a plan unless one of the six cases above applies, and then fails with the first that does. It never panics or runs forever.
@@ -149,9 +149,10 @@ These hold for every call of `plan`, with any number of holdings, any amounts an
 
 **Who is served first**
 - An addition is shared as if one unit at a time went to the most underweight unlocked holding, in the first of the five stages above that can take it.
-- A withdrawal is shared as if one unit at a time came from the most overweight unlocked holding that has more than its reserve. Those over their capacities are first, and one that's at or below the bottom of its band is passed over until they all are.
+- A withdrawal is shared as if one unit at a time came from the most overweight unlocked holding that has more than its reserve. Those over their capacities are first. None is taken below its band while another unlocked holding is above the bottom of its own.
 - In a tie, an addition goes to a holding that's under its band, and a withdrawal comes from one that's over. If that doesn't settle it, the earlier holding ends with the odd unit.
-- Whatever the bands are, an addition never leaves an unlocked holding under its target while it gives a unit to one that's less underweight and has its reserve. If nothing is locked and the targets add up to the total, it takes no holding a whole unit past its target. A withdrawal does the reverse, with capacities for reserves.
+- An addition never passes over an unlocked holding that's under its target for one that's less underweight, except to meet a reserve. A withdrawal never passes over one that's over its target for one that's less overweight, except to meet a capacity.
+- If nothing is locked and the targets add up to the total, no adjustment takes a holding a whole unit past its target.
 
 **Transfers**
 - If the adjustments leave everything within its band, there are no transfers.
@@ -159,21 +160,21 @@ These hold for every call of `plan`, with any number of holdings, any amounts an
 - If there are any, there are fewer transfers than holdings that they change.
 - Holdings that give are paired with those that take in the order of the list.
 
-**Transfers, when none is left out**
+**When no transfer is left out**
 - If nothing is locked and the targets add up to the total, every holding ends within its band.
-- Given the adjustments, no other transfers that do as well on the limits leave fewer units outside the bands, and none that do as well on both move fewer units. Nor would any if a tie in the adjustments were settled another way.
-- Of all the transfers that are as good on all three counts, the plan's take from the most overweight holdings and give to the most underweight, except that one with no weight is last once it has its reserve. In a tie, the earlier holding ends with the odd unit.
+- The transfers are the best that could follow the adjustments. They leave the fewest units outside the limits, then the fewest outside the bands, and then move the fewest.
+- Settling a tie in the adjustments another way wouldn't allow better transfers. Nor would giving more of an addition to the holdings with no weight, and less to the others.
+- Among equally good transfers, the plan's take from the most overweight holdings and give to the most underweight. A holding with no weight is last once it has its reserve. In a tie, the earlier holding ends with the odd unit.
 
 **The smallest transfer**
 - It changes no failure, adjustment, target or band. With 0 or 1, nothing is left out.
 - Every transfer is one of the full plan's, in the same order, and all those of at least that size are there.
 - The units moved and `units_left_out` add up to what the full plan moves.
-- A smaller transfer only stays in one of the two cases above.
+- A smaller transfer only stays if a limit needs it, or if it has to come before a holding with no weight, as described above.
 
 **Holdings with no weight**
-- One gets no unit beyond its reserve from the adjustments, or from the transfers, if that step leaves an unlocked holding with a weight below the top of its band.
-- With a tolerance of `:units(0)`, it gets none if that step leaves such a holding below its capacity, or if one has no capacity.
-- When no transfer is left out, sparing it costs nothing. If it were given some of what an addition gives the holdings with a weight, no transfers from there would do better on the limits, then the bands, and then the units moved. Nor would transfers that gave it more.
+- The adjustments only take one beyond its reserve if they leave every unlocked holding with a weight at or above the top of its band. The same goes for the transfers.
+- If its tolerance is `:units(0)`, those holdings must also be at or above their capacities. So it gets nothing beyond its reserve if one of them has no capacity set.
 
 **The report**
 - `is_within_bands()` is true exactly when every holding ends within its limits, and either within its tolerance or less than a unit from its target.
@@ -181,9 +182,9 @@ These hold for every call of `plan`, with any number of holdings, any amounts an
 - Each outcome's band and drift are the ones that the weights, tolerances and limits give.
 
 ## Where the proofs stop
-- The transfers are the smallest for adjustments that serve the furthest from target first. Adjustments that broke that order might need fewer (see NOTES.md).
-- The units moved are the fewest possible, but the number of transfers may not be. Giving 5 and 3 to holdings that need 3 and 5 takes three, where two would do.
-- None of the small transfers that stay could be left out as well, but another choice of them might take fewer trips.
+- The transfers move the fewest units for adjustments that are made in the order above. Adjustments in another order might leave fewer to move (see NOTES.md).
+- The units moved are the fewest possible, but the number of transfers may not be. If two holdings give 5 and 3, and two others need 3 and 5, the plan has three transfers where two would do.
+- Each small transfer that stays is needed, given the others that stay. But keeping different ones might take far fewer trips (see REVIEWS.md).
 - The proofs assume that memory doesn't run out, and say nothing about time.
 
 ## What's checked at run time
