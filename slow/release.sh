@@ -36,6 +36,52 @@ shown_output() {
   '
 }
 
+# This one asks the most of the package. It takes every input from outside, reads all of the answer,
+# and needs the package's claims for its own.
+release demanding <<'END'
+must not panic
+
+import local/steering { BasisPoints, Holding, Plan, Tolerance, Units }
+
+fn read_holding(text: Str) -> Holding? {
+  numbers = text.split(',').filter_map(word => Units.of(try word.to_int()))
+  [units, weight, kind, width, lock, reserve, ..] = numbers else return none
+  tolerance: Tolerance = match kind {
+    0 => :units(width)
+    1 => :of_total(try BasisPoints.of(width))
+    else => :of_target(try BasisPoints.of(width))
+  }
+
+  Holding { units, weight, tolerance, is_locked: lock > 0, reserve, capacity: numbers.get(6) }
+}
+
+fn checked_plan(holdings: [Holding], amount: Int, smallest: Units) -> Plan {
+  claim terminates
+  claim if succeeds { result.adjustments.sum() == amount }
+  claim if succeeds { result.needs_each_under(holdings, smallest) }
+
+  steering.plan(holdings, amount, smallest)
+}
+
+fn main() -> u8 {
+  args = Env.args()
+  amount = args.get(0)?.to_int() else return 2
+  smallest = Units.of(args.get(1)?.to_int() else return 2) else return 2
+  holdings = args[2..].filter_map(arg => read_holding(arg.utf8_lossy()))
+  plan = checked_plan(holdings, amount, smallest) catch problem {
+    Console.print("{problem}")
+    return 1
+  }
+
+  Console.print("{plan.outcomes.map(outcome => outcome.units)} {plan.units_left_out}")
+  if plan.is_within_bands() and plan.is_within_limits() { 0 } else { 3 }
+}
+END
+test "$(out/main 0 2 130,1,0,10,0,0 84,1,0,10,0,0 86,1,0,10,0,0)" = "[110, 95, 95] 0"
+
+# This covers the claims that none of these programs needs.
+stet prove deps --fresh
+
 examples=$(grep -c '^```stet' "$package/README.md")
 for number in $(seq "$examples"); do
   readme_example "$number" | release "example$number"
