@@ -21,6 +21,7 @@ The ticket for a smallest transfer accepts a missed band, but doesn't mention ru
 13. A transfer of fewer units than my smallest transfer is left out, unless that would break rule 7 or 9. The rest keep their units and their order, and the adjustments, targets, bands and failures don't depend on it. With 0 or 1, none is left out.
 14. The adjustments and the transfers that I'm given lead exactly to the outcomes, and the drifts and verdicts describe those.
 15. The units that I'm told to move, and those that I'm told were left out, add up to what I'd move with no smallest transfer.
+16. A program that uses the package can be released, with nothing added to it.
 
 ## Other rules
 - A band never reaches below 0 or above the total, unless the holding's reserve is above the total. Both ends of its band are then the reserve, whatever its tolerance.

@@ -185,6 +185,7 @@ These hold for every call of `plan`, with any number of holdings and any amounts
 - The transfers move the fewest units for adjustments that are made in the order above. Adjustments in another order might leave fewer to move (see NOTES.md).
 - The units moved are the fewest possible, but the number of transfers may not be. If two holdings give 5 and 3, and two others need 3 and 5, the plan has three transfers where two would do.
 - Each small transfer that stays is needed, given the others that stay. But keeping different ones might take far fewer trips (see REVIEWS.md).
+- Your own code can rely on them with `claim never panics`. But a file with `must not panic` can't call `plan`, since that line needs each of the package's helpers proved by itself.
 - The proofs assume that memory doesn't run out, and say nothing about time.
 
 ## What's checked at run time
@@ -193,6 +194,7 @@ That units, weights and limits aren't negative, and that basis points are from 0
 ## What's only tested
 - The wording of each failure, the demo and the examples above.
 - Which small transfers stay, when a limit needs only some of them (see NOTES.md).
+- That a program that uses the package can be released, which slow/release.sh tries from scratch with the examples above and with a program that has claims of its own. It takes a few minutes, so run it by hand after a change to the code or the proofs.
 - That a million holdings can be planned for, with and without limits and a smallest transfer, which test/million.stet runs and times.
 
 As a check on the claims themselves, plans for up to 24 holdings have to match a model that hands out and moves one unit at a time, ties included. For up to four holdings, they also have to be the best of every arrangement. Each is then compared again with several smallest transfers.

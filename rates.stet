@@ -32,13 +32,9 @@ pub fn common_rate(holdings: [Holding], total: Units) -> Rate {
   if surplus(holdings, total, highest) <= 0 { return highest }
 
   bends = sorted_bends(holdings)
-  first_over = bends.partition_point(rate => surplus(holdings, total, rate) <= 0)
   proof total_is_bracketed(holdings, total, bends)
+  first_over = find_first_over(holdings, total, bends)
   bend = bends[first_over - 1]
-  prove surplus(holdings, total, bend) returns _
-  prove surplus(holdings, total, bend) <= 0
-  prove first_over < bends.size
-  prove surplus(holdings, total, bends[first_over]) > 0
   proof line_meets_total(holdings, total, bends, first_over)
   prove holdings.sum(holding => line_from(bend, holding).fixed) <= total
   prove 0 < holdings.sum(holding => line_from(bend, holding).weight) <= Int.max_value()
@@ -60,6 +56,32 @@ pub proof fn no_rate_does_better(holdings: [Holding], total: Int, rate: Rate, ot
   }
 
   extremes_bound_every_rate(holdings, total)
+}
+
+// Returns the index of a bend at which the targets exceed the total, just after one where they
+// don't.
+//
+// `partition_point` would find it too. But that proof needs `surplus` to be known to return inside
+// a closure, which holds in this folder and not in the release of a program that uses the package.
+fn find_first_over(holdings: [Holding], total: Units, bends: [Rate]) -> Int {
+  proved require has_targets(holdings) and holdings.sum(holding => holding.reserve) <= total
+  proved require bends.size > 0
+    and not exceeds(holdings, total, bends[0])
+    and exceeds(holdings, total, bends[bends.size - 1])
+  claim 0 < result < bends.size
+  claim not exceeds(holdings, total, bends[result - 1]) and exceeds(holdings, total, bends[result])
+
+  var low = 0, high = bends.size - 1
+  while high - low > 1 {
+    decreases high - low
+    invariant 0 <= low < high < bends.size
+    invariant not exceeds(holdings, total, bends[low]) and exceeds(holdings, total, bends[high])
+
+    middle = (low + high) / 2
+    if surplus(holdings, total, bends[middle]) > 0 { high = middle } else { low = middle }
+  }
+
+  high
 }
 
 // The slivers by which the targets exceed the total.
@@ -125,6 +147,10 @@ pub spec fn all_targets(holdings: [Holding], rate: Rate) -> Int {
 
 pub spec fn adds_up(holdings: [Holding], total: Int, rate: Rate) -> Bool {
   all_targets(holdings, rate) == total * rate.weight
+}
+
+spec fn exceeds(holdings: [Holding], total: Int, rate: Rate) -> Bool {
+  all_targets(holdings, rate) > total * rate.weight
 }
 
 // Whether each target is just its weight's share of the total.

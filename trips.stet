@@ -43,6 +43,7 @@ fn thin_out(positions: [Position], trips: Trips, smallest: Units, fills_bands: B
   claim if fills_bands { fill_bands_as(positions, result.units, trips.units) }
   claim result.are_all_needed(positions, smallest, fills_bands)
 
+  proof givers_never_take(positions, trips)
   var kept = Trips { transfers: [], units: trips.units, units_left_out: trips.units_left_out }
   for at, transfer in trips.transfers {
     invariant kept.units.size == positions.size and kept.units.sum() == trips.units.sum()
@@ -81,6 +82,8 @@ fn thin_out(positions: [Position], trips: Trips, smallest: Units, fills_bands: B
     if transfer.units >= smallest or is_needed(positions, kept.units, transfer, fills_bands) {
       kept.transfers.push(transfer)
     } else {
+      // So leaving this one out can't make an earlier one needless.
+      prove every made in kept.transfers { made.to != transfer.from and made.from != transfer.to }
       kept.units[transfer.from] += transfer.units
       kept.units[transfer.to] -= transfer.units
       kept.units_left_out += transfer.units

@@ -18,6 +18,18 @@ pub proof fn rules_survive(positions: [Position], units: [Units], full: [Units])
   }
 }
 
+proof fn givers_never_take(positions: [Position], trips: Trips) {
+  require trips.start_from(positions)
+  claim every transfer in trips.transfers {
+    trips.units[transfer.from] < positions[transfer.from].units
+      and trips.units[transfer.to] > positions[transfer.to].units
+  } by {
+    // Its units are part of what its giver sends, and of what its taker receives.
+    prove sent(trips.transfers, transfer.from) >= transfer.units
+    prove received(trips.transfers, transfer.to) >= transfer.units
+  }
+}
+
 // Each transfer has a giver or a taker that's in no earlier one, and the first has both.
 pub proof fn fewer_than_changed(positions: [Position], trips: Trips) {
   require trips.start_from(positions)
@@ -27,15 +39,7 @@ pub proof fn fewer_than_changed(positions: [Position], trips: Trips) {
 
   if trips.transfers.size > 0 {
     last = trips.transfers[trips.transfers.size - 1]
-    prove every transfer in trips.transfers {
-      trips.units[transfer.from] < positions[transfer.from].units
-        and trips.units[transfer.to] > positions[transfer.to].units
-    } by {
-      // Its units are part of what its giver sends, and of what its taker receives.
-      prove sent(trips.transfers, transfer.from) >= transfer.units
-      prove received(trips.transfers, transfer.to) >= transfer.units
-    }
-
+    givers_never_take(positions, trips)
     each_brings_a_holding(positions, trips.units, trips.transfers, trips.transfers.size - 1)
     ends_grow(positions, trips.units, last.from + 1, positions.size)
     ends_grow(positions, trips.units, last.to + 1, positions.size)

@@ -39,7 +39,7 @@ shown_output() {
 # This one asks the most of the package. It takes every input from outside, reads all of the answer,
 # and needs the package's claims for its own.
 release demanding <<'END'
-must not panic
+must only panic explicitly
 
 import local/steering { BasisPoints, Holding, Plan, Tolerance, Units }
 
@@ -56,6 +56,7 @@ fn read_holding(text: Str) -> Holding? {
 }
 
 fn checked_plan(holdings: [Holding], amount: Int, smallest: Units) -> Plan {
+  claim never panics
   claim terminates
   claim if succeeds { result.adjustments.sum() == amount }
   claim if succeeds { result.needs_each_under(holdings, smallest) }
