@@ -167,3 +167,14 @@ test "if a capacity needs the one to a holding with no weight, both stay" {
   holdings[1].capacity = 134
   expect ends(steering.plan(holdings, 0, smallest_transfer: 26)) == [60, 110, 105, 25]
 }
+
+// The pairs would each be evened out by a transfer of one unit.
+fn followed_by_pairs(first: [Holding]) -> List<Holding> {
+  first + List.filled_by(2000, i => holding(if i % 2 == 0 { 101 } else { 99 }))
+}
+
+test "a transfer to a holding with no weight doesn't keep the small ones between the others" {
+  first = [holding(110), holding(0, 50, weight: 0), Holding { ..holding(90), is_locked: true }]
+  plan = steering.plan(followed_by_pairs(first), 0, smallest_transfer: 10)
+  expect plan.transfers == [Transfer { from: 0, to: 1, units: 10 }] and plan.units_left_out == 1000
+}
