@@ -1,10 +1,5 @@
 # Notes
 
-## Open questions
-The ticket for a smallest transfer accepts a missed band, but doesn't mention rules 7 and 9. So they still hold, and a small transfer stays where leaving it out would break one.
-- **Should a small transfer be left out even if a limit needs it?** It stays, for rule 9. Holdings of 130, 84 and 86 are ±10, and the last has a reserve of 90. With a smallest transfer of 10, it's still sent 9.
-- **Should one be left out even if a holding with no weight then gains while another has room?** It stays, for rule 7. Holdings of 60 (locked), 140 (±10) and 100 (±5) have targets of 100, and an empty one (±50) has no weight. The second sends 25 to the empty one, so with a smallest transfer of 10 it still sends 5 to the third. With 26, both are left out.
-
 ## Rules that must always hold
 1. No unit is made or lost. The adjustments add up to exactly the amount that I add or withdraw, and transfers only move units.
 2. No holding goes negative, at any point in the plan.
@@ -12,13 +7,13 @@ The ticket for a smallest transfer accepts a missed band, but doesn't mention ru
 4. My addition goes to the most underweight holdings first, and my withdrawal comes from the most overweight. But an addition serves those under their reserves before the rest, and a withdrawal those over their capacities.
 5. If that leaves everything within its band, I'm not asked to transfer anything.
 6. Otherwise the transfers bring everything within its band, or as near as the locks and the limits allow, and no fewer units could do that, however the ties in rule 4 were settled. This describes the transfers before any is left out.
-7. A holding with no weight gets no unit beyond its reserve, by adjustment or by transfer, if that step leaves an unlocked holding with a weight below the top of its band. This comes before rule 4.
+7. A holding with no weight gets no unit beyond its reserve, by adjustment or by transfer, if that step leaves an unlocked holding with a weight below the top of its band. This comes before rule 4. It describes the adjustments, and the transfers before any is left out.
 8. Sparing it never makes me move more units, or leaves more outside the bands. This too describes the transfers before any is left out.
 9. No adjustment or transfer takes a holding above its capacity or below its reserve, or further outside them, and no plan could leave fewer units outside the limits.
 10. A transfer only takes a holding out of its band, or further outside it, to meet another's limit.
 11. Targets are exact, lie within the limits, and add up to the total whenever a rate allows it.
 12. When I'm told the most that I can add or withdraw, that amount succeeds, and one unit more fails.
-13. A transfer of fewer units than my smallest transfer is left out, unless that would break rule 7 or 9. The rest keep their units and their order, and the adjustments, targets, bands and failures don't depend on it. With 0 or 1, none is left out.
+13. A transfer of fewer units than my smallest transfer is left out, unless without it its taker would end under its reserve, or its giver over its capacity. The rest keep their units and their order, and the adjustments, targets, bands and failures don't depend on it. With 0 or 1, none is left out.
 14. The adjustments and the transfers that I'm given lead exactly to the outcomes, and the drifts and verdicts describe those.
 15. The units that I'm told to move, and those that I'm told were left out, add up to what I'd move with no smallest transfer.
 16. A program that uses the package can be released, with nothing added to it.

@@ -157,7 +157,7 @@ pub fn plan(holdings: [Holding], amount: Int, smallest_transfer: Units = 0) -> P
 
   claim if succeeds { transfers.are_in_order(result.transfers) }
 
-  // The plan is worked out with no smallest transfer, and then a small one only stays for a reason.
+  // The plan is worked out with no smallest transfer, and a small one only stays for a limit.
   claim if succeeds { result.comes_from_draft(holdings, amount, smallest_transfer) }
   claim if succeeds { result.needs_each_under(holdings, smallest_transfer) }
   claim if succeeds and smallest_transfer <= 1 { result.is_full() }
@@ -551,8 +551,7 @@ pub spec fn Plan.leaves_out_of(self, full: [Transfer], smallest: Int) -> Bool {
 }
 
 // Without any one of its transfers of fewer units than this, the taker would end under its reserve
-// or the giver over its capacity. Or else the taker has a weight, and would have room in its band
-// while a holding with no weight gains beyond its reserve.
+// or the giver over its capacity.
 pub spec fn Plan.needs_each_under(self, holdings: [Holding], smallest: Int) -> Bool {
   holdings.size == @outcomes.size and every transfer in @transfers {
     Transfer { from, to, units } = transfer
@@ -561,16 +560,7 @@ pub spec fn Plan.needs_each_under(self, holdings: [Holding], smallest: Int) -> B
       and if units < smallest {
         @outcomes[to].units - units < holdings[to].reserve
           or (holdings[from].capacity is some(most) and @outcomes[from].units + units > most)
-          or (holdings[to].weight > 0
-            and @outcomes[to].units - units < @outcomes[to].band.high
-            and @refills_weightless(holdings))
       }
-  }
-}
-
-pub spec fn Plan.refills_weightless(self, holdings: [Holding]) -> Bool {
-  holdings.size == @outcomes.size and any i, holding in holdings {
-    holding.weight == 0 and received(@transfers, i) > 0 and @outcomes[i].units > holding.reserve
   }
 }
 

@@ -73,8 +73,6 @@ proof fn small_are_needed(
   require proposal.transfers == kept.transfers
   require every i in 0..holdings.size { proposal.outcomes[i].units == kept.units[i] }
   claim proposal.needs_each_under(holdings, smallest)
-
-  prove if trips.refills(midway, kept.units) { proposal.refills_weightless(holdings) }
 }
 
 proof fn same_fairness(

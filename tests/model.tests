@@ -283,6 +283,10 @@ fn compare(plan: Plan, model: Model, amount: Int, search: Search) {
     expect thinned.transfers.sum(transfer => transfer.units) + thinned.units_left_out == moved
     expect model.breach_after(adjusted, thinned.transfers) == breach
     expect model.spares_weightless(adjusted, thinned.transfers)
+    for small in thinned.transfers.filter(transfer => transfer.units < smallest) {
+      expect model.breach_after(adjusted, thinned.transfers.filter(it => it != small)) > breach
+    }
+
     compare_report(thinned, model, carry_out(adjusted, thinned.transfers))
   }
 }
