@@ -91,7 +91,7 @@ A weight of 0 means that the holding is being retired. An addition goes to the u
 4. those with a weight, up to their capacities
 5. those with no weight, up to theirs
 
-Transfers also take a holding with no weight past its reserve only once every unlocked holding with a weight has reached the top of its band. With a tolerance of `:units(0)`, it's given nothing beyond its reserve until they've all reached their capacities. It gives up units by the same rules as any other holding, so it may keep what its band allows.
+Transfers also take a holding with no weight past its reserve only once every unlocked holding with a weight has reached the top of its band, though the ones that get them there may be left out for being too small. With a tolerance of `:units(0)`, it's given nothing beyond its reserve until they've all reached their capacities. It gives up units by the same rules as any other holding, so it may keep what its band allows.
 
 ## Limits
 By default the reserve is 0, and there's no capacity. A holding may start outside its limits, as a new, empty warehouse does.
@@ -103,9 +103,7 @@ Limits come before bands. An addition first brings holdings up to their reserves
 ## The smallest transfer
 It's a whole number from 0 up, and 0 by default. The *full plan*, which is the one that you'd get without it, is worked out first. Transfers of fewer units are then left out, which may leave a holding outside its band. The rest keep their units and their order, and adjustments are made however small they are. The outcomes and the verdicts describe where the holdings really end.
 
-A small transfer stays, whole, in two cases:
-- **A limit needs it.** Without it, its taker would end under its reserve, or its giver over its capacity.
-- **It has to come before a holding with no weight.** Some transfer takes a holding with no weight beyond its reserve, and this one is needed to bring a holding with a weight to the top of its band. The two needn't share a giver, so one such transfer can keep every small one in the plan.
+A small transfer only stays if a limit needs it: without it, its taker would end under its reserve, or its giver over its capacity. It then stays whole.
 
 ## What you get
 | Field of the `Plan` | What it holds |
@@ -170,11 +168,11 @@ These hold for every call of `plan`, with any number of holdings and any amounts
 - It changes no failure, adjustment, target or band. With 0 or 1, nothing is left out.
 - Every transfer is one of the full plan's, in the same order, and all those of at least that size are there.
 - The units moved and `units_left_out` add up to what the full plan moves.
-- A smaller transfer only stays if a limit needs it, or if it has to come before a holding with no weight, as described above.
+- A smaller transfer only stays if, without it, its taker would end under its reserve or its giver over its capacity.
 
 **Holdings with no weight**
-- The adjustments only take one beyond its reserve if they leave every unlocked holding with a weight at or above the top of its band. The same goes for the transfers.
-- If its tolerance is `:units(0)`, those holdings must also be at or above their capacities. So it gets nothing beyond its reserve if one of them has no capacity set.
+- The adjustments only take one beyond its reserve if they leave every unlocked holding with a weight at or above the top of its band. The same goes for the transfers, when none is left out.
+- If its tolerance is `:units(0)`, those holdings must also be at or above their capacities, whatever the smallest transfer is. So it gets nothing beyond its reserve if one of them has no capacity set.
 
 **The report**
 - `is_within_bands()` is true exactly when every holding ends within its limits, and either within its tolerance or less than a unit from its target.

@@ -89,8 +89,7 @@ Problem is Shown {
 }
 
 // Plans how to add the amount to the holdings, or to withdraw it if it's negative. Transfers of
-// fewer units than `smallest_transfer` are left out, unless a limit needs them, or a holding with
-// no weight would then gain ahead of one with a weight.
+// fewer units than `smallest_transfer` are left out, unless a limit needs them.
 pub fn plan(holdings: [Holding], amount: Int, smallest_transfer: Units = 0) -> Plan fails Problem {
   spec new_total = holdings.sum(holding => holding.units) + amount
   spec rate = rate_for(holdings, new_total)
@@ -251,7 +250,7 @@ pub fn plan(holdings: [Holding], amount: Int, smallest_transfer: Units = 0) -> P
   }
 
   // A holding that's being retired gets nothing beyond its reserve in a step that leaves room in
-  // another's band.
+  // another's band, unless that room is left by a transfer that was too small.
   claim if succeeds { result.spares_weightless(holdings) }
 
   // Sparing it is free. No plan that added less to the others, and more to it, would cost less.
@@ -731,8 +730,8 @@ pub spec fn Plan.neglects_none(self, holdings: [Holding], rate: Rate) -> Bool {
   }
 }
 
-// Whether the adjustments, and then the transfers, only take a holding with no weight past its
-// reserve if they leave every unlocked one that has a weight at the top of its band, or above.
+// Whether the adjustments, and then a full plan's transfers, only take a holding with no weight
+// past its reserve if they leave every unlocked one with a weight at the top of its band, or above.
 pub spec fn Plan.spares_weightless(self, holdings: [Holding]) -> Bool {
   holdings.size == @outcomes.size == @adjustments.size and every i, retired in holdings {
     every j, other in holdings {
@@ -740,7 +739,8 @@ pub spec fn Plan.spares_weightless(self, holdings: [Holding]) -> Bool {
         top = @outcomes[j].band.high
         (@adjustments[i] <= max(retired.reserve - retired.units, 0)
             or other.units + @adjustments[j] >= top)
-          and (received(@transfers, i) == 0
+          and (not @is_full()
+            or received(@transfers, i) == 0
             or @outcomes[i].units <= retired.reserve
             or @outcomes[j].units >= top)
       }

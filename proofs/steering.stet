@@ -69,7 +69,7 @@ proof fn small_are_needed(
   kept: Trips,
 ) {
   require is_midway(holdings, amount, proposal, midway), kept.start_from(midway)
-  require kept.are_all_needed(midway, smallest, trips.refills(midway, kept.units))
+  require kept.are_all_needed(midway, smallest)
   require proposal.transfers == kept.transfers
   require every i in 0..holdings.size { proposal.outcomes[i].units == kept.units[i] }
   claim proposal.needs_each_under(holdings, smallest)
@@ -227,7 +227,7 @@ proof fn weightless_are_spared(
 ) {
   require is_midway(holdings, amount, proposal, midway),
     proposal.serves_furthest_first(holdings, rate)
-  require rebalancing.refills_last(midway, final)
+  require if proposal.is_full() { rebalancing.refills_last(midway, final) }
   require every i in 0..holdings.size {
     proposal.outcomes[i].units == final[i]
       and received(proposal.transfers, i) == max(final[i] - midway[i].units, 0)
@@ -250,7 +250,11 @@ proof fn no_tolerance_takes_nothing(
   require is_midway(holdings, amount, proposal, midway), total <= Int.max_value()
   require proposal.reports_truly(holdings, total, rate),
     proposal.serves_furthest_first(holdings, rate)
-  require rebalancing.refills_last(midway, final)
+  require final.size == midway.size
+  require if (any i, position in midway { final[i] > max(position.units, position.band.high) }) {
+    rebalancing.refills_last(midway, final)
+  }
+
   require every i in 0..holdings.size {
     proposal.outcomes[i].units == final[i]
       and received(proposal.transfers, i) == max(final[i] - midway[i].units, 0)

@@ -1,19 +1,16 @@
 part of trips
 
-// What rebalancing promises about limits, and about holdings with no weight, is still true once
-// the small transfers are left out.
+// What rebalancing promises about limits is still true once the small transfers are left out.
 pub proof fn rules_survive(positions: [Position], units: [Units], full: [Units]) {
   require meet_limits_as(positions, units, full), units.sum() == full.sum()
-  require if refills(positions, units) { fill_bands_as(positions, units, full) }
   require every i, position in positions { position.emptiest() <= full[i] <= position.fullest() }
-  require strays_only_for_limits(positions, full), refills_last(positions, full)
+  require strays_only_for_limits(positions, full)
   claim every i, position in positions { position.emptiest() <= units[i] <= position.fullest() }
   claim strays_only_for_limits(positions, units)
-  claim refills_last(positions, units)
   claim breach(positions, units) == breach(positions, full)
 
-  // If a holding is taken over its band, a capacity needs every unit, so none was left out.
-  prove if (any i, position in positions { full[i] > max(position.units, position.band.high) }) {
+  // If a holding is taken over its band, a capacity needs every unit, so none is left out.
+  claim if (any i, position in positions { units[i] > max(position.units, position.band.high) }) {
     units == full
   }
 }

@@ -214,19 +214,15 @@ fn Model.breach_after(self, before: [Int], transfers: [Transfer]) -> Int {
   up_to(before.size).sum(i => @breach(i, after[i]))
 }
 
-// Strikes out every small transfer. If that breaks a rule, it strikes them out one at a time
-// instead, starting with those to a holding with no weight.
+// Strikes out the small transfers one at a time, unless that leaves more units outside the limits.
+// Those to a holding with no weight are first.
 fn Model.worthwhile(self, before: [Int], full: [Transfer], smallest: Int) -> List<Transfer> {
   breach = @breach_after(before, full)
-  large = full.filter(transfer => transfer.units >= smallest)
-  if @breach_after(before, large) == breach and @spares_weightless(before, large) { return large }
-
   var kept = copy full
   small = full.filter(transfer => transfer.units < smallest)
   for transfer in small.sorted_by(it => @holdings[it.to].weight > 0) {
     rest = kept.filter(other => other != transfer)
-    is_sparing = @holdings[transfer.to].weight == 0 or @spares_weightless(before, rest)
-    if is_sparing and @breach_after(before, rest) == breach { kept = rest }
+    if @breach_after(before, rest) == breach { kept = rest }
   }
 
   kept
@@ -268,6 +264,7 @@ fn compare(plan: Plan, model: Model, amount: Int, search: Search) {
 
   (breach, _, moved, _, _, _) = model.cost(adjusted, final)
   expect plan.transfers.sum(transfer => transfer.units) == moved and plan.units_left_out == 0
+  expect model.spares_weightless(adjusted, plan.transfers)
   compare_report(plan, model, final)
   expect plan.is_within_bands()
     or model.holdings.any(holding => holding.is_locked)
@@ -282,7 +279,6 @@ fn compare(plan: Plan, model: Model, amount: Int, search: Search) {
     expect thinned.transfers == model.worthwhile(adjusted, plan.transfers, smallest)
     expect thinned.transfers.sum(transfer => transfer.units) + thinned.units_left_out == moved
     expect model.breach_after(adjusted, thinned.transfers) == breach
-    expect model.spares_weightless(adjusted, thinned.transfers)
     for small in thinned.transfers.filter(transfer => transfer.units < smallest) {
       expect model.breach_after(adjusted, thinned.transfers.filter(it => it != small)) > breach
     }

@@ -129,19 +129,25 @@ test "of two small transfers that could each meet a reserve, the earlier is left
 // is being retired, takes the rest.
 fn retiring(room: Units) -> List<Holding> {
   [
-    Holding { ..holding(60, 50), is_locked: true },
+    Holding { ..holding(60), is_locked: true },
     holding(140, 10),
     holding(100, room),
     holding(0, 50, weight: 0),
   ]
 }
 
-test "a small transfer stays if a holding with no weight would otherwise gain ahead of its taker" {
-  plan = steering.plan(retiring(room: 5), 0, smallest_transfer: each(10, 25))
-  expect ends(plan) == [60, 110, 105, 25] and plan.units_left_out == 0
+test "the full plan fills the band of a holding with a weight before one with none gains" {
+  expect steering.plan(retiring(room: 5), 0).transfers
+    == [Transfer { from: 1, to: 2, units: 5 }, Transfer { from: 1, to: 3, units: 25 }]
 }
 
-test "it's left out once the transfer to the holding with no weight is" {
+test "a small transfer is left out even if a holding with no weight then gains ahead of its taker" {
+  plan = steering.plan(retiring(room: 5), 0, smallest_transfer: each(10, 25))
+  expect plan.transfers == [Transfer { from: 1, to: 3, units: 25 }]
+  expect ends(plan) == [60, 115, 100, 25] and plan.units_left_out == 5
+}
+
+test "it's left out if the transfer to the holding with no weight is too" {
   plan = steering.plan(retiring(room: 5), 0, smallest_transfer: 26)
   expect plan.transfers == [] and plan.units_left_out == 30
 }
@@ -158,14 +164,18 @@ test "a small transfer to a holding with no weight is left out like any other" {
 test "if a capacity needs one of two small transfers, it's the one to a holding with a weight" {
   var holdings = retiring(room: 5)
   holdings[1].capacity = 135
-  expect ends(steering.plan(holdings, 0, smallest_transfer: 26)) == [60, 135, 105, 0]
+  plan = steering.plan(holdings, 0, smallest_transfer: 26)
+  expect plan.transfers == [Transfer { from: 1, to: 2, units: 5 }]
+  expect ends(plan) == [60, 135, 105, 0]
   expect ends(steering.plan(holdings.reversed(), 0, smallest_transfer: 26)) == [0, 105, 135, 60]
 }
 
-test "if a capacity needs the one to a holding with no weight, both stay" {
+test "if a capacity needs the one to a holding with no weight, only that one stays" {
   var holdings = retiring(room: 5)
   holdings[1].capacity = 134
-  expect ends(steering.plan(holdings, 0, smallest_transfer: 26)) == [60, 110, 105, 25]
+  plan = steering.plan(holdings, 0, smallest_transfer: 26)
+  expect plan.transfers == [Transfer { from: 1, to: 3, units: 25 }]
+  expect ends(plan) == [60, 115, 100, 25] and plan.units_left_out == 5
 }
 
 // The pairs would each be evened out by a transfer of one unit.
