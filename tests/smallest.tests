@@ -188,3 +188,10 @@ test "a transfer to a holding with no weight doesn't keep the small ones between
   plan = steering.plan(followed_by_pairs(first), 0, smallest_transfer: 10)
   expect plan.transfers == [Transfer { from: 0, to: 1, units: 10 }] and plan.units_left_out == 1000
 }
+
+test "raising the smallest transfer doesn't swap one trip for ten smaller ones" {
+  ten = List.filled(10, holding(101))
+  holdings = [holding(110)] + ten + [Holding { ..holding(80), reserve: 90 }]
+  plan = steering.plan(holdings, 0, smallest_transfer: each(10, 11, 1000))
+  expect plan.transfers == [Transfer { from: 0, to: 11, units: 10 }] and plan.units_left_out == 10
+}
