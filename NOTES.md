@@ -17,6 +17,7 @@
 14. The adjustments and the transfers that I'm given lead exactly to the outcomes, and the drifts and verdicts describe those.
 15. The units that I'm told to move, and those that I'm told were left out, add up to what I'd move with no smallest transfer.
 16. A program that uses the package can be released, with nothing added to it.
+17. Raising the smallest transfer never adds a trip, unless the holdings with no weight are then sent fewer units.
 
 ## Other rules
 - A band never reaches below 0 or above the total, unless the holding's reserve is above the total. Both ends of its band are then the reserve, whatever its tolerance.

@@ -417,6 +417,36 @@ test "as many units are moved if the list is reversed" (count: FewHoldings) {
   }
 }
 
+fn sent_to_weightless(holdings: [Holding], plan: Plan) -> Int {
+  plan.transfers.filter(it => holdings[it.to].weight == 0).sum(it => it.units)
+}
+
+// Tries each smallest transfer that could make a difference, against each lower one.
+fn expect_no_added_trips(holdings: [Holding], amount: Int) {
+  full = steering.plan(holdings, amount) catch _ { return }
+  sizes = full.transfers.map(transfer => transfer.units).sorted()
+  plans = [full] + sizes.map(units => steering.plan(holdings, amount, units + 1))
+  for at, raised in plans {
+    for lower in plans[..at] {
+      if sent_to_weightless(holdings, raised) >= sent_to_weightless(holdings, lower) {
+        expect raised.transfers.size <= lower.transfers.size
+        expect raised.transfers.all(transfer => lower.transfers.has(transfer))
+      }
+    }
+  }
+}
+
+test "raising the smallest transfer adds no trip, unless a holding with no weight gets less" (
+  amount: SmallAmount,
+) {
+  may_lock = Sim.below(2) == 0
+  holdings = List.filled_by(3 + Sim.below(20), _ => {
+    with_drawn_limits(drawn_larger_holding(1, may_lock), 60)
+  })
+
+  expect_no_added_trips(holdings, amount)
+}
+
 fn expect_settled(holdings: [Holding], plan: Plan) {
   after = up_to(holdings.size).map(i => Holding { ..holdings[i], units: plan.outcomes[i].units })
   again = steering.plan(after, 0)
