@@ -25,4 +25,3 @@
 - They're measured from the target even while limits are being met. Of two holdings under their reserves, the one that's further under its target is filled first, though the other may be further under its reserve.
 - The most underweight holding is filled before one that's nearer its target but has a narrower band, even where that costs a transfer. With targets of 100, adding 10 to holdings of 70 (±50), 80 (±10) and 140 (±50) fills the first, and then moves 10 from the third to the second.
 - Transfers don't spread a shortage that a lock causes, except to meet a reserve. With targets of 100 (±10) and 200 locked, holdings of 90 and 10 stay as they are.
-- If a limit needs only some of several small transfers, those to a holding with no weight are left out first, and then the earlier ones. So a holding that's 2 under its reserve, and would be sent 5 and then 4, is sent the 4.

@@ -105,6 +105,13 @@ It's a whole number from 0 up, and 0 by default. The *full plan*, which is the o
 
 A small transfer only stays if a limit needs it: without it, its taker would end under its reserve, or its giver over its capacity. It then stays whole.
 
+Where a limit needs only some of the small transfers, they're taken one at a time:
+- Those to a holding with no weight come before the others.
+- Within each of those two groups, the smaller comes first.
+- Of two of the same size, the earlier comes first.
+
+Each is left out unless its taker would then end under its reserve, or its giver over its capacity, counting all the transfers that haven't been left out so far. This needn't give the fewest trips possible. But raising the smallest transfer never adds a trip, unless the holdings with no weight are then sent fewer units.
+
 ## What you get
 | Field of the `Plan` | What it holds |
 |-|-|
@@ -182,7 +189,7 @@ These hold for every call of `plan`, with any number of holdings and any amounts
 ## Where the proofs stop
 - The transfers move the fewest units for adjustments that are made in the order above. Adjustments in another order might leave fewer to move (see NOTES.md).
 - The units moved are the fewest possible, but the number of transfers may not be. If two holdings give 5 and 3, and two others need 3 and 5, the plan has three transfers where two would do.
-- Each small transfer that stays is needed, given the others that stay. But keeping different ones might take far fewer trips (see REVIEWS.md).
+- Each small transfer that stays is needed, given the others that stay. But keeping different ones might take fewer trips.
 - Your own code can rely on them with `claim never panics`. But a file with `must not panic` can't call `plan`, since that line needs each of the package's helpers proved by itself.
 - The proofs assume that memory doesn't run out, and say nothing about time.
 
@@ -191,7 +198,7 @@ That units, weights and limits aren't negative, and that basis points are from 0
 
 ## What's only tested
 - The wording of each failure, the demo and the examples above.
-- Which small transfers stay, when a limit needs only some of them (see NOTES.md).
+- Which small transfers stay, when a limit needs only some of them, and that raising the smallest transfer adds no trip.
 - That a program that uses the package can be released, which slow/release.sh tries from scratch with the examples above and with a program that has claims of its own. It takes a few minutes, so run it by hand after a change to the code or the proofs.
 - That a million holdings can be planned for, with and without limits and a smallest transfer, which test/million.stet runs and times.
 

@@ -48,15 +48,18 @@ fn empty_needless(positions: [Position], full: Trips, smallest: Units) -> Trips 
   kept
 }
 
-// Returns the indexes of the small transfers, in the order of their turns.
+// Returns the indexes of the small transfers. Those to a holding with no weight are first, and
+// within each group the smaller are, and then the earlier.
 fn small_in_turn(positions: [Position], transfers: [Transfer], smallest: Units) -> List<Size> {
-  var turns = List<(Bool, Size)>()
+  var turns = List<(Bool, Units, Size)>()
   for at, transfer in transfers {
-    if transfer.units < smallest { turns.push((positions[transfer.to].has_weight, at)) }
+    if transfer.units < smallest {
+      turns.push((positions[transfer.to].has_weight, transfer.units, at))
+    }
   }
 
   turns.sort()
-  turns.map(((_, at)) => at)
+  turns.map(((_, _, at)) => at)
 }
 
 // Whether, without the transfer, its taker would end with too little or its giver with too much.

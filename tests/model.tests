@@ -215,12 +215,12 @@ fn Model.breach_after(self, before: [Int], transfers: [Transfer]) -> Int {
 }
 
 // Strikes out the small transfers one at a time, unless that leaves more units outside the limits.
-// Those to a holding with no weight are first.
+// Those to a holding with no weight are first, and then the smaller. The sort is stable.
 fn Model.worthwhile(self, before: [Int], full: [Transfer], smallest: Int) -> List<Transfer> {
   breach = @breach_after(before, full)
   var kept = copy full
   small = full.filter(transfer => transfer.units < smallest)
-  for transfer in small.sorted_by(it => @holdings[it.to].weight > 0) {
+  for transfer in small.sorted_by(it => (@holdings[it.to].weight > 0, it.units)) {
     rest = kept.filter(other => other != transfer)
     if @breach_after(before, rest) == breach { kept = rest }
   }

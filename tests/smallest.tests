@@ -119,10 +119,17 @@ test "a small transfer stays even if it can only meet part of a reserve" {
   expect ends(plan) == [100, 0, 3] and not plan.is_within_limits()
 }
 
-test "of two small transfers that could each meet a reserve, the earlier is left out" {
+test "of two small transfers that could each meet a reserve, the smaller is left out" {
   holdings = [holding(105), holding(104), Holding { ..holding(91), reserve: 93 }]
   plan = steering.plan(holdings, 0, smallest_transfer: 10)
-  expect plan.transfers == [Transfer { from: 1, to: 2, units: 4 }] and plan.units_left_out == 5
+  expect plan.transfers == [Transfer { from: 0, to: 2, units: 5 }]
+  expect ends(plan) == [100, 104, 96] and plan.units_left_out == 4
+}
+
+test "if they're the same size, the earlier is left out" {
+  holdings = [holding(104), holding(104), Holding { ..holding(92), reserve: 94 }]
+  plan = steering.plan(holdings, 0, smallest_transfer: 10)
+  expect plan.transfers == [Transfer { from: 1, to: 2, units: 4 }] and plan.units_left_out == 4
 }
 
 // The second holding is 30 over its band. The third takes what it has room for, and the last, which
@@ -187,6 +194,16 @@ test "a transfer to a holding with no weight doesn't keep the small ones between
   first = [holding(110), holding(0, 50, weight: 0), Holding { ..holding(90), is_locked: true }]
   plan = steering.plan(followed_by_pairs(first), 0, smallest_transfer: 10)
   expect plan.transfers == [Transfer { from: 0, to: 1, units: 10 }] and plan.units_left_out == 1000
+}
+
+test "the reserve of a holding with no weight keeps the larger transfer, wherever it's listed" {
+  larger = each(0, 1)
+  givers = if larger == 0 { [holding(105), holding(102)] } else { [holding(102), holding(105)] }
+  retired = Holding { ..holding(0, 50, weight: 0), reserve: 2 }
+  holdings = followed_by_pairs(givers + [retired, Holding { ..holding(95), is_locked: true }])
+  plan = steering.plan(holdings, 0, smallest_transfer: 10)
+  expect plan.transfers == [Transfer { from: larger, to: 2, units: 5 }]
+  expect plan.units_left_out == 1002
 }
 
 test "raising the smallest transfer doesn't swap one trip for ten smaller ones" {
