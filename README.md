@@ -91,7 +91,9 @@ A weight of 0 means that the holding is being retired. An addition goes to the u
 4. those with a weight, up to their capacities
 5. those with no weight, up to theirs
 
-Transfers also take a holding with no weight past its reserve only once every unlocked holding with a weight has reached the top of its band, though the ones that get them there may be left out for being too small. With a tolerance of `:units(0)`, it's given nothing beyond its reserve until they've all reached their capacities. It gives up units by the same rules as any other holding, so it may keep what its band allows.
+Transfers also take a holding with no weight past its reserve only once every unlocked holding with a weight has reached the top of its band, though the ones that get them there may be left out for being too small. With a tolerance of `:units(0)`, it's given nothing beyond its reserve until they've all reached their capacities.
+
+It gives up units by the same rules as any other holding, so it isn't always emptied. It may keep what its band allows, and it may keep more: a smallest transfer can leave all its units where they are, and a lock on another holding can leave it far over its band. To have it emptied, as far as the others have room, give it a capacity of 0. It has to be unlocked for that, with no reserve.
 
 ## Limits
 By default the reserve is 0, and there's no capacity. A holding may start outside its limits, as a new, empty warehouse does.
