@@ -26,22 +26,42 @@ pub fn leave_out_small(positions: [Position], take full: Trips, smallest: Units)
   if smallest <= 1 { return full }
 
   var kept = empty_needless(positions, full, smallest)
+  spec emptied = kept
   kept.transfers.retain(transfer => transfer.units > 0)
+  proof empties_can_go(positions, full, smallest, emptied, kept)
   kept
 }
 
 // Takes each small transfer in its turn, and sets its units to 0 unless a limit needs it by then.
 fn empty_needless(positions: [Position], full: Trips, smallest: Units) -> Trips {
   proved require full.start_from(positions)
+  claim result.balance(positions) and result.account_for(full, positions)
+  claim has_small_emptied(result.transfers, full.transfers, smallest)
+  claim every transfer in result.transfers {
+    if 0 < transfer.units < smallest { is_needed(positions, result.units, transfer) }
+  }
 
+  proof givers_never_take(positions, full)
+  turns = small_in_turn(positions, full.transfers, smallest)
   var kept = full
-  for at in small_in_turn(positions, full.transfers, smallest) {
+  for turn, at in turns {
+    invariant kept.balance(positions) and kept.account_for(full, positions)
+    invariant has_small_emptied(kept.transfers, full.transfers, smallest)
+    invariant every i in turn..turns.size { kept.transfers[turns[i]].units > 0 }
+    invariant every i in 0..turn {
+      kept.transfers[turns[i]].units == 0
+        or is_needed(positions, kept.units, full.transfers[turns[i]])
+    }
+
     transfer = full.transfers[at]
     if not is_needed(positions, kept.units, transfer) {
+      spec before = kept
+      proof one_can_be_emptied(positions, kept, at)
       kept.transfers[at].units = 0
       kept.units[transfer.from] += transfer.units
       kept.units[transfer.to] -= transfer.units
       kept.units_left_out += transfer.units
+      proof still_balances(positions, before, at, kept)
     }
   }
 
@@ -51,8 +71,20 @@ fn empty_needless(positions: [Position], full: Trips, smallest: Units) -> Trips 
 // Returns the indexes of the small transfers. Those to a holding with no weight are first, and
 // within each group the smaller are, and then the earlier.
 fn small_in_turn(positions: [Position], transfers: [Transfer], smallest: Units) -> List<Size> {
+  proved require every transfer in transfers { transfer.to < positions.size }
+  claim every at in result { at < transfers.size and transfers[at].units < smallest }
+  claim every at, transfer in transfers { transfer.units >= smallest or result.has(at) }
+  claim result.all_distinct(at => at)
+
   var turns = List<(Bool, Units, Size)>()
   for at, transfer in transfers {
+    invariant every turn in turns { turn.2 < at and transfers[turn.2].units < smallest }
+    invariant every i in 0..at {
+      transfers[i].units >= smallest or turns.any(turn => turn.2 == i)
+    }
+
+    invariant turns.all_distinct(turn => turn.2)
+
     if transfer.units < smallest {
       turns.push((positions[transfer.to].has_weight, transfer.units, at))
     }
@@ -72,13 +104,18 @@ pub spec fn Trips.units_in_all(self) -> Int {
   @transfers.sum(transfer => transfer.units) + @units_left_out
 }
 
-// Whether the transfers lead from the positions to the units, and no holding sends and receives.
 pub spec fn Trips.start_from(self, positions: [Position]) -> Bool {
+  @balance(positions)
+    and are_in_order(@transfers)
+    and every transfer in @transfers { transfer.units > 0 }
+}
+
+// Whether the transfers lead from the positions to the units, and no holding sends and receives.
+pub spec fn Trips.balance(self, positions: [Position]) -> Bool {
   @units.size == positions.size
     and @units_in_all() <= Int.max_value()
-    and are_in_order(@transfers)
     and (every transfer in @transfers {
-      transfer.units > 0 and transfer.from < positions.size and transfer.to < positions.size
+      transfer.from < positions.size and transfer.to < positions.size
     })
     and every i, position in positions {
       sent(@transfers, i) == max(position.units - @units[i], 0)
@@ -88,12 +125,18 @@ pub spec fn Trips.start_from(self, positions: [Position]) -> Bool {
 
 // Whether these are the full trips, less some small ones that no limit needs.
 pub spec fn Trips.are_part_of(self, full: Trips, positions: [Position], smallest: Int) -> Bool {
+  @account_for(full, positions)
+    and (every transfer in @transfers { full.transfers.has(transfer) })
+    and (every transfer in full.transfers { transfer.units < smallest or @transfers.has(transfer) })
+}
+
+// Whether these do as much for the limits as the full trips, and count the units that they don't
+// move.
+pub spec fn Trips.account_for(self, full: Trips, positions: [Position]) -> Bool {
   @units.sum() == full.units.sum()
     and @units_in_all() == full.units_in_all()
     and @units_left_out >= full.units_left_out
     and meet_limits_as(positions, @units, full.units)
-    and (every transfer in @transfers { full.transfers.has(transfer) })
-    and (every transfer in full.transfers { transfer.units < smallest or @transfers.has(transfer) })
     and if @units_left_out == full.units_left_out {
       @transfers == full.transfers and @units == full.units
     }

@@ -227,6 +227,7 @@ proof fn weightless_are_spared(
 ) {
   require is_midway(holdings, amount, proposal, midway),
     proposal.serves_furthest_first(holdings, rate)
+  require final.size == holdings.size
   require if proposal.is_full() { rebalancing.refills_last(midway, final) }
   require every i in 0..holdings.size {
     proposal.outcomes[i].units == final[i]
@@ -250,7 +251,7 @@ proof fn no_tolerance_takes_nothing(
   require is_midway(holdings, amount, proposal, midway), total <= Int.max_value()
   require proposal.reports_truly(holdings, total, rate),
     proposal.serves_furthest_first(holdings, rate)
-  require final.size == midway.size
+  require final.size == holdings.size
   require if (any i, position in midway { final[i] > max(position.units, position.band.high) }) {
     rebalancing.refills_last(midway, final)
   }

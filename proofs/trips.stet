@@ -15,6 +15,99 @@ pub proof fn rules_survive(positions: [Position], units: [Units], full: [Units])
   }
 }
 
+// Whether these are the full transfers, with the units of some small ones set to 0.
+spec fn has_small_emptied(transfers: [Transfer], full: [Transfer], smallest: Int) -> Bool {
+  transfers.size == full.size and every at, transfer in transfers {
+    transfer == full[at]
+      or (transfer == Transfer { ..full[at], units: 0 } and full[at].units < smallest)
+  }
+}
+
+// Its units are part of what its giver sends, and of what its taker receives.
+proof fn one_can_be_emptied(positions: [Position], trips: Trips, at: Int) {
+  require trips.balance(positions), 0 <= at < trips.transfers.size, trips.transfers[at].units > 0
+
+  spec transfer = trips.transfers[at]
+
+  claim trips.units[transfer.from] + transfer.units <= positions[transfer.from].units
+  claim trips.units[transfer.to] - transfer.units >= positions[transfer.to].units
+  claim trips.units_left_out + transfer.units <= Int.max_value()
+
+  prove sent(trips.transfers, transfer.from) >= transfer.units
+  prove received(trips.transfers, transfer.to) >= transfer.units
+}
+
+proof fn still_balances(positions: [Position], before: Trips, at: Int, after: Trips) {
+  require before.balance(positions), 0 <= at < before.transfers.size, before.transfers[at].units > 0
+
+  spec transfer = before.transfers[at]
+
+  require after.transfers == before.transfers.with_item_at(at, Transfer { ..transfer, units: 0 })
+  require after.units_left_out == before.units_left_out + transfer.units
+  require after.units.size == before.units.size
+  require every i, units in before.units {
+    after.units[i]
+      == units
+        + (if i == transfer.from { transfer.units } else { 0 })
+        - (if i == transfer.to { transfer.units } else { 0 })
+  }
+
+  claim after.balance(positions) and after.units_in_all() == before.units_in_all()
+
+  one_can_be_emptied(positions, before, at)
+  prove every i in 0..positions.size {
+    sent(after.transfers, i)
+      == sent(before.transfers, i) - (if i == transfer.from { transfer.units } else { 0 })
+  }
+
+  prove every i in 0..positions.size {
+    received(after.transfers, i)
+      == received(before.transfers, i) - (if i == transfer.to { transfer.units } else { 0 })
+  }
+}
+
+proof fn empties_can_go(
+  positions: [Position],
+  full: Trips,
+  smallest: Int,
+  emptied: Trips,
+  kept: Trips,
+) {
+  require full.start_from(positions),
+    emptied.balance(positions),
+    emptied.account_for(full, positions)
+  require has_small_emptied(emptied.transfers, full.transfers, smallest)
+  require kept.transfers == emptied.transfers.filter(transfer => transfer.units > 0)
+  require kept.units == emptied.units, kept.units_left_out == emptied.units_left_out
+  claim kept.start_from(positions) and kept.are_part_of(full, positions, smallest)
+
+  prove kept.units_in_all() == emptied.units_in_all()
+  prove every i in 0..positions.size { sent(kept.transfers, i) == sent(emptied.transfers, i) }
+  prove every i in 0..positions.size {
+    received(kept.transfers, i) == received(emptied.transfers, i)
+  }
+
+  prove are_in_order(emptied.transfers)
+
+  rest_are_in_order(emptied.transfers)
+  prove kept.start_from(positions)
+  prove kept.account_for(full, positions)
+}
+
+proof fn rest_are_in_order(transfers: [Transfer]) {
+  require are_in_order(transfers)
+  decreases transfers.size
+
+  spec rest = transfers.filter(transfer => transfer.units > 0)
+
+  claim are_in_order(rest)
+  claim every transfer in rest {
+    transfer == transfers[transfers.size - 1] or precedes(transfer, transfers[transfers.size - 1])
+  }
+
+  if transfers.size > 0 { rest_are_in_order(transfers[..transfers.size - 1]) }
+}
+
 proof fn givers_never_take(positions: [Position], trips: Trips) {
   require trips.start_from(positions)
   claim every transfer in trips.transfers {
