@@ -454,7 +454,8 @@ pub spec fn rate_for(holdings: [Holding], total: Int) -> Rate {
   }
 }
 
-// Whether the plan is the one that the holdings and the amount alone lead to, less small transfers.
+// Whether the plan is the one that the holdings and the amount alone lead to, less the small
+// transfers that no limit needs in their turns.
 pub spec fn Plan.comes_from_draft(self, holdings: [Holding], amount: Int, smallest: Int) -> Bool {
   if not (has_targets(holdings) and can_change(holdings, amount)) { return false }
   total = holdings.sum(holding => holding.units) + amount
@@ -471,9 +472,11 @@ pub spec fn Plan.comes_from_draft(self, holdings: [Holding], amount: Int, smalle
     adjustments.withdraw(start, total)
   }
 
-  draft =
-    transfers.between(adjusted, rebalancing.rebalance(positions.with_units(start, adjusted), total))
-  @adjustments == changes(holdings, adjusted) and @leaves_out_of(draft, smallest)
+  midway = positions.with_units(start, adjusted)
+  draft = transfers.between(adjusted, rebalancing.rebalance(midway, total))
+  @adjustments == changes(holdings, adjusted)
+    and @leaves_out_of(draft, smallest)
+    and trips.stay_by_turns(midway, draft, smallest, @transfers)
 }
 
 // Whether nothing is locked, and the targets add up to the total.

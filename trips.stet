@@ -2,7 +2,7 @@
 //
 // That may leave a holding outside its band. But a small transfer stays if a limit needs it.
 
-part proofs/trips
+part proofs/trips, proofs/turns
 
 import ./positions { Position }
 import ./rebalancing { breach, strays_only_for_limits }
@@ -21,14 +21,17 @@ pub fn leave_out_small(positions: [Position], take full: Trips, smallest: Units)
   claim result.start_from(positions) and result.are_part_of(full, positions, smallest)
   claim if smallest <= 1 { result.units_left_out == full.units_left_out }
   claim result.are_all_needed(positions, smallest)
+  claim stay_by_turns(positions, full.transfers, smallest, result.transfers)
 
   // Every transfer moves at least one unit.
+  proof none_is_small(positions, full.transfers, smallest)
   if smallest <= 1 { return full }
 
   var kept = empty_needless(positions, full, smallest)
   spec emptied = kept
   kept.transfers.retain(transfer => transfer.units > 0)
   proof empties_can_go(positions, full, smallest, emptied, kept)
+  proof turns_survive(positions, full.transfers, smallest, emptied.transfers)
   kept
 }
 
@@ -39,6 +42,12 @@ fn empty_needless(positions: [Position], full: Trips, smallest: Units) -> Trips 
   claim has_small_emptied(result.transfers, full.transfers, smallest)
   claim every transfer in result.transfers {
     if 0 < transfer.units < smallest { is_needed(positions, result.units, transfer) }
+  }
+
+  claim every at, transfer in full.transfers {
+    if transfer.units < smallest {
+      has_had_turn(positions, full.transfers, result.transfers, at)
+    }
   }
 
   proof givers_never_take(positions, full)
@@ -53,9 +62,17 @@ fn empty_needless(positions: [Position], full: Trips, smallest: Units) -> Trips 
         or is_needed(positions, kept.units, full.transfers[turns[i]])
     }
 
+    invariant every i in 0..turn {
+      has_had_turn(positions, full.transfers, kept.transfers, turns[i])
+    }
+
     transfer = full.transfers[at]
+    spec before = kept
+    prove every i, other in full.transfers {
+      if kept.transfers[i].units == 0 { goes_before(positions, other, transfer) }
+    }
+
     if not is_needed(positions, kept.units, transfer) {
-      spec before = kept
       proof one_can_be_emptied(positions, kept, at)
       kept.transfers[at].units = 0
       kept.units[transfer.from] += transfer.units
@@ -63,6 +80,8 @@ fn empty_needless(positions: [Position], full: Trips, smallest: Units) -> Trips 
       kept.units_left_out += transfer.units
       proof still_balances(positions, before, at, kept)
     }
+
+    proof turn_is_taken(positions, full.transfers, smallest, before, at, kept.transfers)
   }
 
   kept
@@ -71,10 +90,15 @@ fn empty_needless(positions: [Position], full: Trips, smallest: Units) -> Trips 
 // Returns the indexes of the small transfers. Those to a holding with no weight are first, and
 // within each group the smaller are, and then the earlier.
 fn small_in_turn(positions: [Position], transfers: [Transfer], smallest: Units) -> List<Size> {
+  proved require are_in_order(transfers)
   proved require every transfer in transfers { transfer.to < positions.size }
   claim every at in result { at < transfers.size and transfers[at].units < smallest }
   claim every at, transfer in transfers { transfer.units >= smallest or result.has(at) }
-  claim result.all_distinct(at => at)
+  claim every j in 0..result.size {
+    every i in 0..j {
+      goes_before(positions, transfers[result[i]], transfers[result[j]])
+    }
+  }
 
   var turns = List<(Bool, Units, Size)>()
   for at, transfer in transfers {
@@ -84,6 +108,9 @@ fn small_in_turn(positions: [Position], transfers: [Transfer], smallest: Units) 
     }
 
     invariant turns.all_distinct(turn => turn.2)
+    invariant every turn in turns {
+      turn.0 == positions[transfers[turn.2].to].has_weight and turn.1 == transfers[turn.2].units
+    }
 
     if transfer.units < smallest {
       turns.push((positions[transfer.to].has_weight, transfer.units, at))
@@ -91,6 +118,7 @@ fn small_in_turn(positions: [Position], transfers: [Transfer], smallest: Units) 
   }
 
   turns.sort()
+  proof order_is_strict(transfers)
   turns.map(((_, _, at)) => at)
 }
 
@@ -157,4 +185,42 @@ pub spec fn meet_limits_as(positions: [Position], units: [Units], full: [Units])
       <= units[i]
       <= max(full[i], min(position.units, position.limits.capacity))
   }
+}
+
+// Whether the transfers that stay are the large ones, and the small ones that a limit needs when
+// their turns come.
+pub spec fn stay_by_turns(
+  positions: [Position],
+  full: [Transfer],
+  smallest: Int,
+  kept: [Transfer],
+) -> Bool {
+  opaque
+  kept == full.filter(it => it.units >= smallest or is_needed_in_turn(positions, full, kept, it))
+}
+
+// Whether, without the transfer, its taker would end under its reserve or its giver over its
+// capacity, counting all those that haven't been left out before it.
+pub spec fn is_needed_in_turn(
+  positions: [Position],
+  full: [Transfer],
+  kept: [Transfer],
+  transfer: Transfer,
+) -> Bool {
+  opaque
+  giver = positions.get(transfer.from) else return false
+  taker = positions.get(transfer.to) else return false
+  so_far = full.filter(other => kept.has(other) or not goes_before(positions, other, transfer))
+  taker.units + received(so_far, transfer.to) - transfer.units < taker.limits.reserve
+    or giver.units - sent(so_far, transfer.from) + transfer.units > giver.limits.capacity
+}
+
+// The transfers are listed by giver and then by taker, so those say which of two is the earlier.
+pub spec fn goes_before(positions: [Position], first: Transfer, second: Transfer) -> Bool {
+  (not is_to_weightless(positions, first), first.units, first.from, first.to)
+    < (not is_to_weightless(positions, second), second.units, second.from, second.to)
+}
+
+pub spec fn is_to_weightless(positions: [Position], transfer: Transfer) -> Bool {
+  transfer.to < positions.size and not positions[transfer.to].has_weight
 }
