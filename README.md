@@ -179,6 +179,7 @@ These hold for every call of `plan`, with any number of holdings and any amounts
 - The units moved and `units_left_out` add up to what the full plan moves.
 - A smaller transfer only stays if, without it, its taker would end under its reserve or its giver over its capacity.
 - Those that stay are exactly the ones that the rule above keeps, taking them one at a time.
+- Raising it never adds a trip, unless the holdings with no weight are then sent fewer units.
 
 **Holdings with no weight**
 - The adjustments only take one beyond its reserve if they leave every unlocked holding with a weight at or above the top of its band. The same goes for the transfers, when none is left out.
@@ -201,7 +202,6 @@ That units, weights and limits aren't negative, and that basis points are from 0
 
 ## What's only tested
 - The wording of each failure, the demo and the examples above.
-- That raising the smallest transfer adds no trip.
 - That a program that uses the package can be released, which slow/release.sh tries from scratch with the examples above and with a program that has claims of its own. It takes a few minutes, so run it by hand after a change to the code or the proofs.
 - That a million holdings can be planned for, with and without limits and a smallest transfer, which test/million.stet runs and times.
 

@@ -12,7 +12,7 @@ import ./rates { has_targets }
 import ./rebalancing
 import ./targets
 import ./transfers { received, sent }
-import ./trips { Trips }
+import ./trips { Stop, Trips }
 
 pub type Holding = positions.Holding
 pub type Units = targets.Units
@@ -314,6 +314,7 @@ pub fn plan(holdings: [Holding], amount: Int, smallest_transfer: Units = 0) -> P
     units_left_out: kept.units_left_out,
   }
 
+  prove stops_after(holdings, proposal.adjustments) == trips.stops_at(midway)
   proof small_are_needed(holdings, amount, smallest_transfer, proposal, midway, made)
   proof limits_come_first(holdings, amount, proposal, midway, final, best)
   prove every other: List<Units> {
@@ -370,7 +371,26 @@ pub proof fn only_small_transfers_go(holdings: [Holding], amount: Int, smallest:
   }
 
   claim if (plan(holdings, amount) succeeds) and (plan(holdings, amount, smallest) succeeds) {
-    plan(holdings, amount, smallest).is_part_of(plan(holdings, amount), smallest)
+    plan(holdings, amount, smallest).is_part_of(plan(holdings, amount), holdings, smallest)
+  }
+}
+
+// Raising the smallest transfer never adds a trip, unless the holdings with no weight are then sent
+// fewer units.
+pub proof fn raising_adds_no_trip(holdings: [Holding], amount: Int, lower: Units, higher: Units) {
+  require lower <= higher
+
+  spec before = plan(holdings, amount, lower)
+  spec after = plan(holdings, amount, higher)
+
+  claim if (plan(holdings, amount) succeeds)
+      and after.sent_to_weightless(holdings) >= before.sent_to_weightless(holdings) {
+    after.transfers.size <= before.transfers.size
+      and every transfer in after.transfers { before.transfers.has(transfer) }
+  } by {
+    only_small_transfers_go(holdings, amount, lower)
+    only_small_transfers_go(holdings, amount, higher)
+    higher_keeps_fewer(holdings, plan(holdings, amount), lower, higher, before, after)
   }
 }
 
@@ -476,7 +496,7 @@ pub spec fn Plan.comes_from_draft(self, holdings: [Holding], amount: Int, smalle
   draft = transfers.between(adjusted, rebalancing.rebalance(midway, total))
   @adjustments == changes(holdings, adjusted)
     and @leaves_out_of(draft, smallest)
-    and trips.stay_by_turns(midway, draft, smallest, @transfers)
+    and @stays_by_turns(holdings, draft, smallest)
 }
 
 // Whether nothing is locked, and the targets add up to the total.
@@ -540,8 +560,28 @@ pub spec fn is_reachable(holdings: [Holding], amount: Int, units: [Units]) -> Bo
 // Whether no transfer was left out.
 pub spec fn Plan.is_full(self) -> Bool { @units_left_out == 0 }
 
-pub spec fn Plan.is_part_of(self, full: Plan, smallest: Int) -> Bool {
-  @adjustments == full.adjustments and @leaves_out_of(full.transfers, smallest)
+pub spec fn Plan.is_part_of(self, full: Plan, holdings: [Holding], smallest: Int) -> Bool {
+  @adjustments == full.adjustments
+    and @leaves_out_of(full.transfers, smallest)
+    and @stays_by_turns(holdings, full.transfers, smallest)
+}
+
+// Whether, of the full plan's small transfers, it has those that a limit needs in their turns.
+pub spec fn Plan.stays_by_turns(
+  self,
+  holdings: [Holding],
+  full: [Transfer],
+  smallest: Int,
+) -> Bool {
+  trips.stay_by_turns(stops_after(holdings, @adjustments), full, smallest, @transfers)
+}
+
+spec fn stops_after(holdings: [Holding], added: [Int]) -> [Stop] {
+  range_list(0, min(holdings.size, added.size)).map(i => Stop {
+    units: holdings[i].units + added[i],
+    limits: holdings[i].limits(),
+    has_weight: holdings[i].weight > 0,
+  })
 }
 
 // Whether it has these transfers and no others, but for small ones whose units it accounts for.
@@ -550,6 +590,7 @@ pub spec fn Plan.leaves_out_of(self, full: [Transfer], smallest: Int) -> Bool {
     and (every transfer in full { transfer.units < smallest or @transfers.has(transfer) })
     and @transfers.sum(transfer => transfer.units) + @units_left_out
       == full.sum(transfer => transfer.units)
+    and if @is_full() { @transfers == full }
 }
 
 // Without any one of its transfers of fewer units than this, the taker would end under its reserve
@@ -564,6 +605,14 @@ pub spec fn Plan.needs_each_under(self, holdings: [Holding], smallest: Int) -> B
           or (holdings[from].capacity is some(most) and @outcomes[from].units + units > most)
       }
   }
+}
+
+pub spec fn Plan.sent_to_weightless(self, holdings: [Holding]) -> Int {
+  @transfers.sum(it => if it.to < holdings.size and holdings[it.to].weight == 0 {
+    it.units
+  } else {
+    0
+  })
 }
 
 // The units that the plan leaves outside the limits, then those outside the bands, and then those

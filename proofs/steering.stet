@@ -75,6 +75,27 @@ proof fn small_are_needed(
   claim proposal.needs_each_under(holdings, smallest)
 }
 
+proof fn higher_keeps_fewer(
+  holdings: [Holding],
+  full: Plan,
+  lower: Int,
+  higher: Int,
+  before: Plan,
+  after: Plan,
+) {
+  require lower <= higher, full.adjustments.size == holdings.size
+  require every transfer in full.transfers { transfer.units > 0 }
+  require before.is_part_of(full, holdings, lower), after.is_part_of(full, holdings, higher)
+  require after.sent_to_weightless(holdings) >= before.sent_to_weightless(holdings)
+  claim after.transfers.size <= before.transfers.size
+  claim every transfer in after.transfers { before.transfers.has(transfer) }
+
+  stops = stops_after(holdings, full.adjustments)
+  prove before.sent_to_weightless(holdings) == trips.sent_to_weightless(stops, before.transfers)
+  prove after.sent_to_weightless(holdings) == trips.sent_to_weightless(stops, after.transfers)
+  trips.higher_keeps_fewer(stops, full.transfers, lower, higher, before.transfers, after.transfers)
+}
+
 proof fn same_fairness(
   holdings: [Holding],
   total: Int,
