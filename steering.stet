@@ -317,29 +317,7 @@ pub fn plan(holdings: [Holding], amount: Int, smallest_transfer: Units = 0) -> P
   prove stops_after(holdings, proposal.adjustments) == trips.stops_at(midway)
   proof small_are_needed(holdings, amount, smallest_transfer, proposal, midway, made)
   proof limits_come_first(holdings, amount, proposal, midway, final, best)
-  prove every other: List<Units> {
-    if proposal.is_full() and is_reachable(holdings, amount, other) {
-      proposal.cost() <= proposal.cost_of(holdings, other)
-    }
-  } by {
-    prove rebalancing.is_arrangement(midway, other)
-    prove rebalancing.is_as_good(midway, final, other)
-    same_measures(holdings, proposal, midway, adjusted, final, other)
-  }
-
-  prove every other: List<Units> {
-    if proposal.is_full()
-        and is_reachable(holdings, amount, other)
-        and proposal.cost() == proposal.cost_of(holdings, other) {
-      proposal.is_fairer_than(holdings, rate, other)
-    }
-  } by {
-    prove rebalancing.is_arrangement(midway, other)
-    same_measures(holdings, proposal, midway, adjusted, final, other)
-    prove rebalancing.is_as_good(midway, other, final)
-    same_fairness(holdings, total, rate, proposal, start, midway, final, other)
-  }
-
+  proof full_plan_is_best(holdings, amount, rate, proposal, start, midway, adjusted, final)
   prove if proposal.is_full() and is_unhindered(holdings, total, rate) {
     proposal.is_within_bands()
   } by {

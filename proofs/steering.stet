@@ -60,6 +60,65 @@ proof fn limits_come_first(
   }
 }
 
+proof fn full_plan_is_best(
+  holdings: [Holding],
+  amount: Int,
+  rate: Rate,
+  proposal: Plan,
+  start: [Position],
+  midway: [Position],
+  adjusted: [Units],
+  final: [Units],
+) {
+  spec total = holdings.sum(holding => holding.units) + amount
+
+  require is_midway(holdings, amount, proposal, midway), is_located(holdings, total, rate, start)
+  require holdings.size == adjusted.size == final.size
+  require every i, position in midway {
+    position.units == adjusted[i]
+      and position.target == start[i].target
+      and proposal.outcomes[i].units == final[i]
+  }
+
+  require if proposal.is_full() {
+    proposal.transfers.sum(transfer => transfer.units) == transfers.units_moved(adjusted, final)
+      and (every other: List<Units> {
+        if rebalancing.is_arrangement(midway, other) {
+          rebalancing.is_as_good(midway, final, other)
+        }
+      })
+      and every other: List<Units> {
+        if rebalancing.is_arrangement(midway, other)
+            and rebalancing.is_as_good(midway, other, final) {
+          rebalancing.is_fairer(midway, final, other)
+        }
+      }
+  }
+
+  claim every other: List<Units> {
+    if proposal.is_full() and is_reachable(holdings, amount, other) {
+      proposal.cost() <= proposal.cost_of(holdings, other)
+    }
+  } by {
+    prove rebalancing.is_arrangement(midway, other)
+    prove rebalancing.is_as_good(midway, final, other)
+    same_measures(holdings, proposal, midway, adjusted, final, other)
+  }
+
+  claim every other: List<Units> {
+    if proposal.is_full()
+        and is_reachable(holdings, amount, other)
+        and proposal.cost() == proposal.cost_of(holdings, other) {
+      proposal.is_fairer_than(holdings, rate, other)
+    }
+  } by {
+    prove rebalancing.is_arrangement(midway, other)
+    same_measures(holdings, proposal, midway, adjusted, final, other)
+    prove rebalancing.is_as_good(midway, other, final)
+    same_fairness(holdings, total, rate, proposal, start, midway, final, other)
+  }
+}
+
 proof fn small_are_needed(
   holdings: [Holding],
   amount: Int,
