@@ -74,7 +74,8 @@ fn find_first_over(holdings: [Holding], total: Units, bends: [Rate]) -> Int {
   var low = 0, high = bends.size - 1
   while high - low > 1 {
     decreases high - low
-    invariant 0 <= low < high < bends.size
+
+    // The targets pass the total between these two.
     invariant not exceeds(holdings, total, bends[low]) and exceeds(holdings, total, bends[high])
 
     middle = (low + high) / 2

@@ -366,6 +366,7 @@ pub proof fn raising_adds_no_trip(holdings: [Holding], amount: Int, lower: Units
     after.transfers.size <= before.transfers.size
       and every transfer in after.transfers { before.transfers.has(transfer) }
   } by {
+    // Both are taken from the one full plan.
     only_small_transfers_go(holdings, amount, lower)
     only_small_transfers_go(holdings, amount, higher)
     higher_keeps_fewer(holdings, plan(holdings, amount), lower, higher, before, after)

@@ -100,8 +100,6 @@ proof fn full_plan_is_best(
       proposal.cost() <= proposal.cost_of(holdings, other)
     }
   } by {
-    prove rebalancing.is_arrangement(midway, other)
-    prove rebalancing.is_as_good(midway, final, other)
     same_measures(holdings, proposal, midway, adjusted, final, other)
   }
 
@@ -114,7 +112,6 @@ proof fn full_plan_is_best(
   } by {
     prove rebalancing.is_arrangement(midway, other)
     same_measures(holdings, proposal, midway, adjusted, final, other)
-    prove rebalancing.is_as_good(midway, other, final)
     same_fairness(holdings, total, rate, proposal, start, midway, final, other)
   }
 }
@@ -151,7 +148,6 @@ proof fn higher_keeps_fewer(
 
   stops = stops_after(holdings, full.adjustments)
   prove before.sent_to_weightless(holdings) == trips.sent_to_weightless(stops, before.transfers)
-  prove after.sent_to_weightless(holdings) == trips.sent_to_weightless(stops, after.transfers)
   trips.higher_keeps_fewer(stops, full.transfers, lower, higher, before.transfers, after.transfers)
 }
 

@@ -32,9 +32,6 @@ proof fn one_can_be_emptied(positions: [Position], trips: Trips, at: Int) {
   claim trips.units[transfer.from] + transfer.units <= positions[transfer.from].units
   claim trips.units[transfer.to] - transfer.units >= positions[transfer.to].units
   claim trips.units_left_out + transfer.units <= Int.max_value()
-
-  prove sent(trips.transfers, transfer.from) >= transfer.units
-  prove received(trips.transfers, transfer.to) >= transfer.units
 }
 
 proof fn still_balances(positions: [Position], before: Trips, at: Int, after: Trips) {
@@ -53,17 +50,6 @@ proof fn still_balances(positions: [Position], before: Trips, at: Int, after: Tr
   }
 
   claim after.balance(positions) and after.units_in_all() == before.units_in_all()
-
-  one_can_be_emptied(positions, before, at)
-  prove every i in 0..positions.size {
-    sent(after.transfers, i)
-      == sent(before.transfers, i) - (if i == transfer.from { transfer.units } else { 0 })
-  }
-
-  prove every i in 0..positions.size {
-    received(after.transfers, i)
-      == received(before.transfers, i) - (if i == transfer.to { transfer.units } else { 0 })
-  }
 }
 
 proof fn empties_can_go(
@@ -87,10 +73,7 @@ proof fn empties_can_go(
     received(kept.transfers, i) == received(emptied.transfers, i)
   }
 
-  prove are_in_order(emptied.transfers)
-
   rest_are_in_order(emptied.transfers)
-  prove kept.start_from(positions)
   prove kept.account_for(full, positions)
 }
 
@@ -116,7 +99,7 @@ proof fn givers_never_take(positions: [Position], trips: Trips) {
   } by {
     // Its units are part of what its giver sends, and of what its taker receives.
     prove sent(trips.transfers, transfer.from) >= transfer.units
-    prove received(trips.transfers, transfer.to) >= transfer.units
+      and received(trips.transfers, transfer.to) >= transfer.units
   }
 }
 

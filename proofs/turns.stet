@@ -21,8 +21,6 @@ proof fn emptied_are_gone(full: [Transfer], smallest: Int, emptied: [Transfer]) 
   require are_in_order(full), every transfer in full { transfer.units > 0 }
   require has_small_emptied(emptied, full, smallest)
   claim every at, transfer in full { emptied.has(transfer) == (emptied[at].units > 0) }
-
-  order_is_strict(full)
 }
 
 proof fn only_earlier_turns_matter(
@@ -38,14 +36,6 @@ proof fn only_earlier_turns_matter(
 
   claim is_needed_in_turn(stops, full, kept, transfer)
     == is_needed_in_turn(stops, full, other, transfer)
-
-  unfold is_needed_in_turn(stops, full, kept, transfer)
-  unfold is_needed_in_turn(stops, full, other, transfer)
-  filter_same(
-    full,
-    it => kept.has(it) or not goes_before(stops, it, transfer),
-    it => other.has(it) or not goes_before(stops, it, transfer),
-  )
 }
 
 // The units that the loop keeps are those that the transfers so far lead to.
@@ -128,8 +118,6 @@ proof fn turn_is_taken(
 
   units_are_current(positions, full, smallest, before, at)
   emptied_are_gone(full, smallest, before.transfers)
-  emptied_are_gone(full, smallest, after)
-  only_earlier_turns_matter(stops, full, before.transfers, after, full[at])
   prove every earlier in full {
     if goes_before(stops, earlier, full[at]) {
       is_needed_in_turn(stops, full, before.transfers, earlier)
@@ -150,7 +138,6 @@ proof fn turns_survive(stops: [Stop], full: [Transfer], smallest: Int, emptied: 
 
   claim stay_by_turns(stops, full, smallest, kept)
 
-  prove every transfer in full { kept.has(transfer) == emptied.has(transfer) }
   prove every transfer in full {
     is_needed_in_turn(stops, full, kept, transfer)
       == is_needed_in_turn(stops, full, emptied, transfer)
@@ -159,14 +146,11 @@ proof fn turns_survive(stops: [Stop], full: [Transfer], smallest: Int, emptied: 
   }
 
   same_rest(full, emptied, it => it.units >= smallest or is_needed_in_turn(stops, full, kept, it))
-  unfold stay_by_turns(stops, full, smallest, kept)
 }
 
 proof fn none_is_small(stops: [Stop], full: [Transfer], smallest: Int) {
   require every transfer in full { transfer.units > 0 }
   claim if smallest <= 1 { stay_by_turns(stops, full, smallest, full) }
-
-  unfold stay_by_turns(stops, full, smallest, full)
 }
 
 pub spec fn sent_to_weightless(stops: [Stop], transfers: [Transfer]) -> Int {
@@ -197,10 +181,10 @@ pub proof fn higher_keeps_fewer(
     turns_agree(stops, full, lower, higher, before, after, it)
   }
 
-  prove sent_to_weightless(stops, before)
-    == full.sum(it => if is_to_weightless(stops, it) and before.has(it) { it.units } else { 0 })
   prove sent_to_weightless(stops, after)
     == full.sum(it => if is_to_weightless(stops, it) and after.has(it) { it.units } else { 0 })
+
+  // Each has some units, so to lose any of them would be to send fewer.
   prove every it in full {
     if is_to_weightless(stops, it) { before.has(it) == after.has(it) }
   }
@@ -224,13 +208,6 @@ proof fn are_decided_by_turns(stops: [Stop], full: [Transfer], smallest: Int, ke
   require stay_by_turns(stops, full, smallest, kept)
   claim are_decided(stops, full, smallest, kept)
   claim kept == full.filter(it => kept.has(it))
-
-  unfold stay_by_turns(stops, full, smallest, kept)
-  filter_same(
-    full,
-    it => kept.has(it),
-    it => it.units >= smallest or is_needed_in_turn(stops, full, kept, it),
-  )
 }
 
 // A transfer that's under both sizes has the same fate with each, since all before it have.
