@@ -323,9 +323,10 @@ pub fn plan(holdings: [Holding], amount: Int, smallest_transfer: Units = 0) -> P
   } by {
     bands_can_be_met(holdings, total, rate, start, midway)
     prove midway.all(position => not position.is_locked)
-    prove every outcome in proposal.outcomes { outcome.is_within_band() }
+    same_bands(holdings, amount, proposal, midway, best)
   }
 
+  proof same_strays(holdings, amount, proposal, midway, final)
   proof report_is_true(holdings, total, rate, proposal, start)
   proof verdict_is_true(holdings, total, rate, proposal)
   proof order_is_right(holdings, total, rate, proposal, start, adjusted)

@@ -151,6 +151,32 @@ proof fn higher_keeps_fewer(
   trips.higher_keeps_fewer(stops, full.transfers, lower, higher, before.transfers, after.transfers)
 }
 
+proof fn same_strays(
+  holdings: [Holding],
+  amount: Int,
+  proposal: Plan,
+  midway: [Position],
+  final: [Units],
+) {
+  require is_midway(holdings, amount, proposal, midway),
+    rebalancing.strays_only_for_limits(midway, final)
+  require every i in 0..holdings.size { proposal.outcomes[i].units == final[i] }
+  claim proposal.strays_only_for_limits(holdings)
+}
+
+proof fn same_bands(
+  holdings: [Holding],
+  amount: Int,
+  proposal: Plan,
+  midway: [Position],
+  final: [Units],
+) {
+  require is_midway(holdings, amount, proposal, midway), final.size == holdings.size
+  require every i, position in midway { position.band.has(final[i]) }
+  require every i in 0..holdings.size { proposal.outcomes[i].units == final[i] }
+  claim proposal.is_within_bands()
+}
+
 proof fn same_fairness(
   holdings: [Holding],
   total: Int,
