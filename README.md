@@ -1,7 +1,7 @@
 # steering
 A Stet package that keeps stock in warehouses, data on disks or anything else near its target mix. It directs each addition to the most underweight holdings, and takes each withdrawal from the most overweight. It proposes transfers only if a holding is then still outside its tolerance band, and moves as few units as it can.
 
-Add it with `stet add PATH_TO_THIS_FOLDER local/steering`.
+Add it with `stet add PATH_TO_THIS_FOLDER local/steering`. Your first release proves some of the package's claims again, which takes about a minute.
 
 ```stet
 import local/steering { Holding }
@@ -194,7 +194,7 @@ These hold for every call of `plan`, with any number of holdings and any amounts
 - The transfers move the fewest units for adjustments that are made in the order above. Adjustments in another order might leave fewer to move (see NOTES.md).
 - The units moved are the fewest possible, but the number of transfers may not be. If two holdings give 5 and 3, and two others need 3 and 5, the plan has three transfers where two would do.
 - Each small transfer that stays is needed, given the others that stay. But keeping different ones might take fewer trips.
-- Your own code can rely on them with `claim never panics`. But a file with `must not panic` can't call `plan`, since that line needs each of the package's helpers proved by itself.
+- A function of yours that calls `plan` can say `claim never panics`. But a program that says `must not panic` can't be released, since that line needs each of the package's helpers to be proved by itself.
 - The proofs assume that memory doesn't run out, and say nothing about time.
 
 ## What's checked at run time
@@ -205,4 +205,4 @@ That units, weights and limits aren't negative, and that basis points are from 0
 - That a program that uses the package can be released, which slow/release.sh tries from scratch with the examples above and with a program that has claims of its own. It takes a few minutes, so run it by hand after a change to the code or the proofs.
 - That a million holdings can be planned for, with and without limits and a smallest transfer, which test/million.stet runs and times.
 
-As a check on the claims themselves, plans for up to 24 holdings have to match a model that hands out and moves one unit at a time, ties included. For up to four holdings, they also have to be the best of every arrangement. Each is then compared again with several smallest transfers.
+As a check on the claims themselves, plans for up to 24 holdings have to match a model that hands out and moves one unit at a time, ties included. For up to four holdings, they also have to be the best of every arrangement. Each is then compared again with several smallest transfers. Other drawn plans are compared with themselves as the smallest transfer rises.

@@ -250,7 +250,7 @@ pub fn plan(holdings: [Holding], amount: Int, smallest_transfer: Units = 0) -> P
   }
 
   // A holding that's being retired gets nothing beyond its reserve in a step that leaves room in
-  // another's band, unless that room is left by a transfer that was too small.
+  // another's band, unless a transfer was left out.
   claim if succeeds { result.spares_weightless(holdings) }
 
   // Sparing it is free. No plan that added less to the others, and more to it, would cost less.
@@ -588,11 +588,7 @@ pub spec fn Plan.needs_each_under(self, holdings: [Holding], smallest: Int) -> B
 }
 
 pub spec fn Plan.sent_to_weightless(self, holdings: [Holding]) -> Int {
-  @transfers.sum(it => if it.to < holdings.size and holdings[it.to].weight == 0 {
-    it.units
-  } else {
-    0
-  })
+  @transfers.filter(it => it.to < holdings.size and holdings[it.to].weight == 0).sum(it => it.units)
 }
 
 // The units that the plan leaves outside the limits, then those outside the bands, and then those

@@ -23,8 +23,9 @@ pub fn leave_out_small(positions: [Position], take full: Trips, smallest: Units)
   claim result.are_all_needed(positions, smallest)
   claim stay_by_turns(stops_at(positions), full.transfers, smallest, result.transfers)
 
-  // Every transfer moves at least one unit.
   proof none_is_small(stops_at(positions), full.transfers, smallest)
+
+  // Every transfer moves at least one unit.
   if smallest <= 1 { return full }
 
   var kept = empty_needless(positions, full, smallest)
