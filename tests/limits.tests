@@ -1,57 +1,49 @@
 // Plans for holdings that have a reserve or a capacity.
-import steering { Holding, Plan, Transfer, Units }
-
-fn holding(
-  units: Units,
-  tolerance: Units = 0,
-  weight: Units = 1,
-  reserve: Units = 0,
-  capacity: Units? = none,
-) -> Holding {
-  Holding { units, weight, tolerance: :units(tolerance), reserve, capacity }
-}
-
-fn locked(unlocked: Holding) -> Holding { Holding { ..unlocked, is_locked: true } }
+import steering { Holding, Transfer, Units }
+import ./helpers { bands, drifts, holding }
 
 test "the first reserve that's above its capacity is refused" {
-  crossed = holding(85, 50, reserve: 95, capacity: 94)
-  expect steering.plan(
-    [holding(60, 50), crossed, holding(140, 50)],
-    15,
-  ) fails :reserve_above_capacity(1)
-  expect steering.plan([holding(60), locked(crossed), crossed], 0) fails :reserve_above_capacity(1)
+  crossed = holding(85, tolerance: 50, reserve: 95, capacity: 94)
+  locked = holding(85, tolerance: 50, is_locked: true, reserve: 95, capacity: 94)
+  holdings = [holding(60, tolerance: 50), crossed, holding(140, tolerance: 50)]
+  expect steering.plan(holdings, 15) fails :reserve_above_capacity(1)
+  expect steering.plan([holding(60), locked, crossed], 0) fails :reserve_above_capacity(1)
   expect steering.plan([holding(0, reserve: 5, capacity: 5)], 5).adjustments == [5]
 }
 
 test "a reserve above its capacity comes before every other failure" {
   most = Int.max_value()
-  crossed = holding(each(0, most), weight: each(0, 1, most), reserve: 1, capacity: 0)
-  holdings = [Holding { ..crossed, is_locked: each(false, true) }; 2]
-  expect steering.plan(holdings, each(-1, 1)) fails :reserve_above_capacity(0)
+  crossed = holding(
+    each(0, most),
+    weight: each(0, 1, most),
+    is_locked: each(false, true),
+    reserve: 1,
+    capacity: 0,
+  )
+  expect steering.plan([crossed; 2], each(-1, 1)) fails :reserve_above_capacity(0)
 }
 
 test "only what the unlocked holdings have above their reserves can be withdrawn" {
-  holdings = [holding(30, reserve: 10), holding(5, reserve: 50), locked(holding(40))]
+  holdings = [holding(30, reserve: 10), holding(5, reserve: 50), holding(40, is_locked: true)]
   expect steering.plan(holdings, -21) fails :not_enough(20)
   expect steering.plan(holdings, -20).adjustments == [-20, 0, 0]
 }
 
 test "only what the unlocked holdings have free below their capacities can be added" {
-  holdings = [holding(130, capacity: 100), holding(80, capacity: 100), locked(holding(0))]
+  holdings = [holding(130, capacity: 100), holding(80, capacity: 100), holding(0, is_locked: true)]
   expect steering.plan(holdings, 21) fails :no_room(20)
   expect steering.plan(holdings, 20).adjustments == [0, 20, 0]
   expect steering.plan([holding(0, capacity: 0)], 1) fails :no_room(0)
 }
 
 test "having no room comes after every other failure" {
-  full = holding(5, capacity: 5)
-  expect steering.plan([Holding { ..full, weight: 0 }], 1) fails :no_weight
-  expect steering.plan([locked(full)], 1) fails :all_locked
-  expect steering.plan([full], Int.max_value()) fails :too_large
+  expect steering.plan([holding(5, weight: 0, capacity: 5)], 1) fails :no_weight
+  expect steering.plan([holding(5, is_locked: true, capacity: 5)], 1) fails :all_locked
+  expect steering.plan([holding(5, capacity: 5)], Int.max_value()) fails :too_large
 }
 
 test "the plan says which holdings end within their limits" {
-  holdings = [4, 5, 9, 10].map(units => locked(holding(units, reserve: 5, capacity: 9)))
+  holdings = [4, 5, 9, 10].map(units => holding(units, is_locked: true, reserve: 5, capacity: 9))
   plan = steering.plan(holdings, 0)
   expect plan.outcomes.map(outcome => outcome.is_within_limits()) == [false, true, true, false]
   expect not plan.is_within_limits()
@@ -62,21 +54,24 @@ fn warehouse(units: Units, weight: Units, reserve: Units = 0, capacity: Units? =
   Holding { units, weight, tolerance: :of_target(1000), reserve, capacity }
 }
 
-fn bands(plan: Plan) -> List<(Int, Int)> {
-  plan.outcomes.map(outcome => (Int(outcome.band.low), Int(outcome.band.high)))
-}
-
-fn drifts(plan: Plan) -> List<Int> { plan.outcomes.map(outcome => outcome.drift) }
-
 test "what a full holding can't take is shared among the others by weight" {
-  plan = steering.plan([warehouse(380, 6, capacity: 400), warehouse(190, 3), warehouse(60, 1)], 370)
+  holdings = [
+    warehouse(380, weight: 6, capacity: 400),
+    warehouse(190, weight: 3),
+    warehouse(60, weight: 1),
+  ]
+  plan = steering.plan(holdings, 370)
   expect plan.adjustments == [20, 260, 90] and plan.transfers == []
   expect bands(plan) == [(360, 400), (405, 495), (135, 165)]
   expect drifts(plan) == [0, 0, 0]
 }
 
 test "the cost of a large reserve is shared among the others by weight" {
-  holdings = [warehouse(600, 6), warehouse(300, 3), warehouse(100, 1, reserve: 80)]
+  holdings = [
+    warehouse(600, weight: 6),
+    warehouse(300, weight: 3),
+    warehouse(100, weight: 1, reserve: 80),
+  ]
   plan = steering.plan(holdings, -500)
   expect plan.adjustments == [-320, -160, -20] and plan.transfers == []
   expect bands(plan)[2] == (80, 88)
@@ -91,12 +86,22 @@ test "one holding's reserve can keep another's target below its capacity" {
 }
 
 test "an addition first brings holdings up to their reserves" {
-  plan = steering.plan([holding(60, 50), holding(85, 50, reserve: 95), holding(140, 50)], 15)
+  holdings = [
+    holding(60, tolerance: 50),
+    holding(85, tolerance: 50, reserve: 95),
+    holding(140, tolerance: 50),
+  ]
+  plan = steering.plan(holdings, 15)
   expect plan.adjustments == [5, 10, 0] and plan.transfers == []
 }
 
 test "a withdrawal first brings holdings down to their capacities" {
-  plan = steering.plan([holding(140, 50), holding(115, 50, capacity: 105), holding(60, 50)], -15)
+  holdings = [
+    holding(140, tolerance: 50),
+    holding(115, tolerance: 50, capacity: 105),
+    holding(60, tolerance: 50),
+  ]
+  plan = steering.plan(holdings, -15)
   expect plan.adjustments == [-5, -10, 0] and plan.transfers == []
 }
 
@@ -122,19 +127,28 @@ test "a holding with no weight gets its reserve first, and then what no other ca
 }
 
 test "a transfer takes a holding out of its band to meet another's capacity" {
-  plan =
-    steering.plan([locked(holding(20, 10)), holding(170, 10, capacity: 120), holding(110, 10)], 0)
+  holdings = [
+    holding(20, tolerance: 10, is_locked: true),
+    holding(170, tolerance: 10, capacity: 120),
+    holding(110, tolerance: 10),
+  ]
+  plan = steering.plan(holdings, 0)
   expect plan.transfers == [Transfer { from: 1, to: 2, units: 50 }]
   expect plan.is_within_limits() and not plan.outcomes.any(outcome => outcome.is_within_band())
 }
 
 test "a transfer takes a holding out of its band to meet another's reserve, and no further" {
-  plan = steering.plan([locked(holding(200, 10)), holding(90, 10), holding(10, 10, reserve: 30)], 0)
+  holdings = [
+    holding(200, tolerance: 10, is_locked: true),
+    holding(90, tolerance: 10),
+    holding(10, tolerance: 10, reserve: 30),
+  ]
+  plan = steering.plan(holdings, 0)
   expect plan.transfers == [Transfer { from: 1, to: 2, units: 20 }] and plan.is_within_limits()
 }
 
 test "when the capacities can't hold everything, transfers fill what room there is" {
-  holdings = [holding(130, 10, capacity: 100), holding(80, 10, capacity: 100)]
+  holdings = [holding(130, tolerance: 10, capacity: 100), holding(80, tolerance: 10, capacity: 100)]
   plan = steering.plan(holdings, 0)
   expect plan.transfers == [Transfer { from: 0, to: 1, units: 20 }]
   expect bands(plan) == [(90, 100), (90, 100)] and drifts(plan) == [10, 0]
@@ -144,7 +158,8 @@ test "when the capacities can't hold everything, transfers fill what room there 
 }
 
 test "when the reserves exceed the total, transfers move only what's above one" {
-  plan = steering.plan([holding(50, 10, reserve: 20), holding(10, 10, reserve: 100)], 0)
+  holdings = [holding(50, tolerance: 10, reserve: 20), holding(10, tolerance: 10, reserve: 100)]
+  plan = steering.plan(holdings, 0)
   expect plan.transfers == [Transfer { from: 0, to: 1, units: 30 }]
   expect bands(plan) == [(20, 30), (100, 100)] and drifts(plan) == [0, -60]
 }
@@ -154,14 +169,19 @@ test "transfers spare a holding with no weight only once it has its reserve" {
   expect steering.plan([holding(20), holding(0, reserve: 20), retired], 0).transfers
     == [Transfer { from: 0, to: 1, units: 5 }, Transfer { from: 0, to: 2, units: 15 }]
 
-  crowded = [locked(holding(0)), holding(150, capacity: 50), holding(0, capacity: 60), retired]
+  crowded = [
+    holding(0, is_locked: true),
+    holding(150, capacity: 50),
+    holding(0, capacity: 60),
+    retired,
+  ]
   expect steering.plan(crowded, 0).transfers
     == [Transfer { from: 1, to: 2, units: 60 }, Transfer { from: 1, to: 3, units: 40 }]
 }
 
 test "limits may each be as large as an Int" {
   most = Int.max_value()
-  greedy = holding(0, most, weight: most / 3, reserve: most, capacity: most)
+  greedy = holding(0, weight: most / 3, tolerance: most, reserve: most, capacity: most)
   expect steering.plan([greedy; 3], most).adjustments == [most / 3 + 1, most / 3, most / 3]
 
   holdings = [holding(most, weight: most - 1, capacity: 1), holding(0, capacity: most)]

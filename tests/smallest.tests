@@ -1,15 +1,10 @@
 // Plans that have a smallest transfer.
-import steering { Holding, Plan, Transfer, Units }
+import steering { Holding, Transfer, Units }
+import ./helpers { drifts, ends, holding }
 
-fn holding(units: Units, tolerance: Units = 0, weight: Units = 1) -> Holding {
-  Holding { units, weight, tolerance: :units(tolerance) }
+fn uneven() -> List<Holding> {
+  [holding(130, tolerance: 10), holding(84, tolerance: 10), holding(86, tolerance: 10)]
 }
-
-fn ends(plan: Plan) -> List<Int> { plan.outcomes.map(outcome => outcome.units) }
-
-fn drifts(plan: Plan) -> List<Int> { plan.outcomes.map(outcome => outcome.drift) }
-
-fn uneven() -> List<Holding> { [holding(130, 10), holding(84, 10), holding(86, 10)] }
 
 test "a transfer of exactly the smallest size stays" {
   plan = steering.plan(uneven(), 0, smallest_transfer: 9)
@@ -45,7 +40,7 @@ test "the transfers that stay aren't paired again" {
 }
 
 test "a withdrawal is shared, or refused, as it is with no smallest transfer" {
-  holdings = [holding(150, 10), holding(120, 10), holding(85, 10)]
+  holdings = [holding(150, tolerance: 10), holding(120, tolerance: 10), holding(85, tolerance: 10)]
   plan = steering.plan(holdings, -55, smallest_transfer: 5)
   expect plan.adjustments == [-42, -13, 0] and plan.transfers == [] and plan.units_left_out == 5
   expect ends(plan) == [108, 107, 85] and drifts(plan) == [8, 7, -15]
@@ -109,25 +104,21 @@ test "a small transfer is left out if the limits are met without it" {
 }
 
 test "a small transfer stays even if it can only meet part of a reserve" {
-  holdings = [
-    Holding { ..holding(100), is_locked: true },
-    holding(3),
-    Holding { ..holding(0), reserve: 20 },
-  ]
+  holdings = [holding(100, is_locked: true), holding(3), holding(0, reserve: 20)]
 
   plan = steering.plan(holdings, 0, smallest_transfer: 10)
   expect ends(plan) == [100, 0, 3] and not plan.is_within_limits()
 }
 
 test "of two small transfers that could each meet a reserve, the smaller is left out" {
-  holdings = [holding(105), holding(104), Holding { ..holding(91), reserve: 93 }]
+  holdings = [holding(105), holding(104), holding(91, reserve: 93)]
   plan = steering.plan(holdings, 0, smallest_transfer: 10)
   expect plan.transfers == [Transfer { from: 0, to: 2, units: 5 }]
   expect ends(plan) == [100, 104, 96] and plan.units_left_out == 4
 }
 
 test "if they're the same size, the earlier is left out" {
-  holdings = [holding(104), holding(104), Holding { ..holding(92), reserve: 94 }]
+  holdings = [holding(104), holding(104), holding(92, reserve: 94)]
   plan = steering.plan(holdings, 0, smallest_transfer: 10)
   expect plan.transfers == [Transfer { from: 1, to: 2, units: 4 }] and plan.units_left_out == 4
 }
@@ -136,10 +127,10 @@ test "if they're the same size, the earlier is left out" {
 // is being retired, takes the rest.
 fn retiring(room: Units) -> List<Holding> {
   [
-    Holding { ..holding(60), is_locked: true },
-    holding(140, 10),
-    holding(100, room),
-    holding(0, 50, weight: 0),
+    holding(60, is_locked: true),
+    holding(140, tolerance: 10),
+    holding(100, tolerance: room),
+    holding(0, weight: 0, tolerance: 50),
   ]
 }
 
@@ -160,7 +151,7 @@ test "it's left out if the transfer to the holding with no weight is too" {
 }
 
 test "it's left out if the holding with no weight only gets its reserve" {
-  holdings = [holding(130), holding(95), Holding { ..holding(0, weight: 0), reserve: 25 }]
+  holdings = [holding(130), holding(95), holding(0, weight: 0, reserve: 25)]
   expect ends(steering.plan(holdings, 0, smallest_transfer: each(10, 26))) == [105, 95, 25]
 }
 
@@ -191,7 +182,7 @@ fn followed_by_pairs(first: [Holding]) -> List<Holding> {
 }
 
 test "a transfer to a holding with no weight doesn't keep the small ones between the others" {
-  first = [holding(110), holding(0, 50, weight: 0), Holding { ..holding(90), is_locked: true }]
+  first = [holding(110), holding(0, weight: 0, tolerance: 50), holding(90, is_locked: true)]
   plan = steering.plan(followed_by_pairs(first), 0, smallest_transfer: 10)
   expect plan.transfers == [Transfer { from: 0, to: 1, units: 10 }] and plan.units_left_out == 1000
 }
@@ -199,8 +190,8 @@ test "a transfer to a holding with no weight doesn't keep the small ones between
 test "the reserve of a holding with no weight keeps the larger transfer, wherever it's listed" {
   larger = each(0, 1)
   givers = if larger == 0 { [holding(105), holding(102)] } else { [holding(102), holding(105)] }
-  retired = Holding { ..holding(0, 50, weight: 0), reserve: 2 }
-  holdings = followed_by_pairs(givers + [retired, Holding { ..holding(95), is_locked: true }])
+  retired = holding(0, weight: 0, tolerance: 50, reserve: 2)
+  holdings = followed_by_pairs(givers + [retired, holding(95, is_locked: true)])
   plan = steering.plan(holdings, 0, smallest_transfer: 10)
   expect plan.transfers == [Transfer { from: larger, to: 2, units: 5 }]
   expect plan.units_left_out == 1002
@@ -208,7 +199,7 @@ test "the reserve of a holding with no weight keeps the larger transfer, whereve
 
 test "raising the smallest transfer doesn't swap one trip for ten smaller ones" {
   ten = List.filled(10, holding(101))
-  holdings = [holding(110)] + ten + [Holding { ..holding(80), reserve: 90 }]
+  holdings = [holding(110)] + ten + [holding(80, reserve: 90)]
   plan = steering.plan(holdings, 0, smallest_transfer: each(10, 11, 1000))
   expect plan.transfers == [Transfer { from: 0, to: 11, units: 10 }] and plan.units_left_out == 10
 }
