@@ -34,7 +34,7 @@ test "the largest numbers don't overflow" {
 type Small = Int where 0 <= it <= 12
 data SmallSlot { whole: Small, tenths: Int where 0 <= it <= 9, least: Small, room: Small }
 
-test "it's the same as handing out one unit at a time" (drawn: List<SmallSlot>, extra: u8) {
+test "slots are filled as if one unit at a time" (drawn: List<SmallSlot>, extra: u8) {
   slots = drawn.map(it => slot(it.whole, it.tenths, it.least, it.least + it.room))
   var expected: List<Units> = slots.map(slot => slot.least)
   for _ in 0..extra {

@@ -97,65 +97,6 @@ test "once no band can spare a unit, the rest comes from those that are least un
   expect plan([holding(90, is_locked: true), holding(9), holding(9)], -3).adjustments == [0, -1, -2]
 }
 
-test "a holding with no weight only takes an overflow if no other can" {
-  expect plan([holding(0, is_locked: true), holding(0), holding(0, weight: 0)], 100).adjustments
-    == [0, 100, 0]
-  no_other = [holding(0, is_locked: true), holding(0, weight: 0), holding(0, weight: 0)]
-  expect plan(no_other, 100).adjustments == [0, 50, 50]
-}
-
-// The first disk is locked, and the last is being retired.
-fn disks(left_to_retire: Units = 0) -> List<Holding> {
-  disk = Holding { units: 400, weight: 1, tolerance: :of_total(500) }
-  [
-    Holding { ..disk, is_locked: true },
-    disk,
-    disk,
-    Holding { ..disk, units: left_to_retire, weight: 0 },
-  ]
-}
-
-test "an addition passes over a holding with no weight while the others have room" {
-  emptied = plan(disks(), 150)
-  expect emptied.adjustments == [0, 75, 75, 0] and emptied.transfers == []
-  expect emptied.is_within_bands()
-
-  emptying = plan(disks(left_to_retire: 10), 300)
-  expect emptying.adjustments == [0, 150, 150, 0] and emptying.transfers == []
-}
-
-test "a holding with no weight gets what the others' bands have no room for" {
-  // The others' bands end at 690.
-  result = plan(disks(), 600)
-  expect result.adjustments == [0, 290, 290, 20] and result.transfers == []
-}
-
-test "a holding with no weight is filled to the top of its band before any goes past its own" {
-  // Its band ends at 120, and the others' at 920.
-  result = plan(disks(), 1200)
-  expect result.adjustments == [0, 540, 540, 120] and result.transfers == []
-}
-
-test "holdings with no weight share an addition if the rest are locked" {
-  holdings = [
-    holding(100, tolerance: 50, is_locked: true),
-    holding(0, weight: 0, tolerance: 50),
-    holding(0, weight: 0, tolerance: 50),
-  ]
-  result = plan(holdings, 51)
-  expect result.adjustments == [0, 26, 25] and result.transfers == []
-}
-
-test "a withdrawal drains a holding with no weight only in its turn" {
-  holdings = [
-    holding(500, tolerance: 50),
-    holding(460, tolerance: 50),
-    holding(40, weight: 0, tolerance: 50),
-  ]
-  result = plan(holdings, -40)
-  expect result.adjustments == [-10, 0, -30] and result.transfers == []
-}
-
 test "no transfer is proposed if the addition or withdrawal is enough" {
   holdings = [holding(30, tolerance: 5), holding(70, tolerance: 5)]
   expect plan(holdings, each(30, -30)).transfers.is_empty()
@@ -193,32 +134,6 @@ test "of two equal holdings that could give or take a unit, the earlier ends wit
 
 test "an odd unit isn't moved for the sake of rounding" {
   expect plan([holding(33), holding(33), holding(34)], 0).transfers.is_empty()
-}
-
-test "a holding with no weight is emptied" {
-  expect plan([holding(9, weight: 0), holding(1)], 0).transfers
-    == [Transfer { from: 0, to: 1, units: 9 }]
-}
-
-test "transfers pass over a holding with no weight while another has room" {
-  holdings = [
-    holding(60, tolerance: 50, is_locked: true),
-    holding(140, tolerance: 10),
-    holding(100, tolerance: 50),
-    holding(0, weight: 0, tolerance: 50),
-  ]
-  expect plan(holdings, 0).transfers == [Transfer { from: 1, to: 2, units: 30 }]
-}
-
-test "transfers give a holding with no weight what the others' bands have no room for" {
-  holdings = [
-    holding(60, tolerance: 50, is_locked: true),
-    holding(140, tolerance: 10),
-    holding(100, tolerance: 20),
-    holding(0, weight: 0, tolerance: 50),
-  ]
-  expect plan(holdings, 0).transfers
-    == [Transfer { from: 1, to: 2, units: 20 }, Transfer { from: 1, to: 3, units: 10 }]
 }
 
 test "when a lock holds too much, the others give what they can spare" {

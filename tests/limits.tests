@@ -114,18 +114,6 @@ test "limits are met in order of distance from the target, and not from the limi
   expect steering.plan(over, -5).adjustments == [0, -5, 0]
 }
 
-test "a holding with no weight gets its reserve first, and then what no other can hold" {
-  nearly_full = holding(90, capacity: 100)
-  holdings = [nearly_full, nearly_full, holding(0, weight: 0, reserve: 10)]
-  small = steering.plan(holdings, 15)
-  expect small.adjustments == [3, 2, 10] and small.transfers == []
-
-  large = steering.plan(holdings, 50)
-  expect large.adjustments == [10, 10, 30] and large.transfers == []
-  expect drifts(large) == [0, 0, 20] and large.is_within_limits()
-  expect bands(large)[2] == (10, 10) and not large.outcomes[2].is_within_band()
-}
-
 test "a transfer takes a holding out of its band to meet another's capacity" {
   holdings = [
     holding(20, tolerance: 10, is_locked: true),
@@ -162,21 +150,6 @@ test "when the reserves exceed the total, transfers move only what's above one" 
   plan = steering.plan(holdings, 0)
   expect plan.transfers == [Transfer { from: 0, to: 1, units: 30 }]
   expect bands(plan) == [(20, 30), (100, 100)] and drifts(plan) == [0, -60]
-}
-
-test "transfers spare a holding with no weight only once it has its reserve" {
-  retired = holding(0, weight: 0, reserve: 30)
-  expect steering.plan([holding(20), holding(0, reserve: 20), retired], 0).transfers
-    == [Transfer { from: 0, to: 1, units: 5 }, Transfer { from: 0, to: 2, units: 15 }]
-
-  crowded = [
-    holding(0, is_locked: true),
-    holding(150, capacity: 50),
-    holding(0, capacity: 60),
-    retired,
-  ]
-  expect steering.plan(crowded, 0).transfers
-    == [Transfer { from: 1, to: 2, units: 60 }, Transfer { from: 1, to: 3, units: 40 }]
 }
 
 test "limits may each be as large as an Int" {

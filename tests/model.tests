@@ -463,7 +463,10 @@ test "after a plan is carried out, there's nothing more to transfer" (
   expect plan.is_within_bands() or holdings.any(holding => holding.is_locked)
 }
 
-test "nor is there with limits of any size" (drawn: List<Holding>, amount: Int) {
+test "after a plan with limits of any size is carried out, there's nothing more to transfer" (
+  drawn: List<Holding>,
+  amount: Int,
+) {
   holdings =
     drawn.map(it => Holding { ..it, reserve: min(it.reserve, it.capacity else it.reserve) })
   plan = steering.plan(holdings, amount) catch _ { return }

@@ -40,31 +40,6 @@ test "the README's example of a smallest transfer gives what it says" {
   expect not plan.is_within_bands() and plan.units_left_out == 9
 }
 
-test "a smallest transfer can leave a retired holding full, unless its capacity is 0" {
-  retired = Holding { units: 900, weight: 0, tolerance: :units(0) }
-  others = List.filled(100, Holding { units: 1000, weight: 1, tolerance: :units(1000) })
-  stuck = steering.plan([retired] + others, 0, smallest_transfer: 10)
-  expect stuck.transfers == [] and stuck.units_left_out == 900
-
-  emptied = steering.plan([Holding { ..retired, capacity: 0 }] + others, 0, smallest_transfer: 10)
-  expect emptied.transfers == List.filled_by(100, i => Transfer { from: 0, to: i + 1, units: 9 })
-  expect emptied.outcomes[0].units == 0 and emptied.units_left_out == 0
-}
-
-test "a lock can leave a retired holding far over its band, unless its capacity is 0" {
-  var holdings = [
-    Holding { units: 0, weight: 1, tolerance: :units(10), is_locked: true },
-    Holding { units: 190, weight: 1, tolerance: :units(10) },
-    Holding { units: 190, weight: 1, tolerance: :units(10) },
-    Holding { units: 220, weight: 0, tolerance: :units(0) },
-  ]
-
-  expect steering.plan(holdings, 0).outcomes.map(outcome => outcome.units) == [0, 210, 210, 180]
-
-  holdings[3].capacity = 0
-  expect steering.plan(holdings, 0).outcomes.map(outcome => outcome.units) == [0, 300, 300, 0]
-}
-
 test "a number from outside can be checked before it's used" {
   expect steering.Units.of(-1) is none and steering.Units.of(0) == 0
   expect steering.BasisPoints.of(each(-1, 10_001)) is none

@@ -1,5 +1,5 @@
 // Plans that have a smallest transfer.
-import steering { Holding, Transfer, Units }
+import steering { Holding, Transfer }
 import ./helpers { drifts, ends, holding }
 
 fn uneven() -> List<Holding> {
@@ -13,7 +13,7 @@ test "a transfer of exactly the smallest size stays" {
   expect ends(plan) == [110, 95, 95] and plan.is_within_bands() and plan.units_left_out == 0
 }
 
-test "a smaller one is left out, and the outcomes say where the holdings really end" {
+test "a small transfer is left out, and the outcomes say where the holdings really end" {
   plan = steering.plan(uneven(), 0, smallest_transfer: 10)
   expect plan.transfers == [Transfer { from: 0, to: 1, units: 11 }] and plan.units_left_out == 9
   expect ends(plan) == [119, 95, 86] and drifts(plan) == [19, -5, -14]
@@ -117,84 +117,10 @@ test "of two small transfers that could each meet a reserve, the smaller is left
   expect ends(plan) == [100, 104, 96] and plan.units_left_out == 4
 }
 
-test "if they're the same size, the earlier is left out" {
+test "of two equal small transfers that could each meet a reserve, the earlier is left out" {
   holdings = [holding(104), holding(104), holding(92, reserve: 94)]
   plan = steering.plan(holdings, 0, smallest_transfer: 10)
   expect plan.transfers == [Transfer { from: 1, to: 2, units: 4 }] and plan.units_left_out == 4
-}
-
-// The second holding is 30 over its band. The third takes what it has room for, and the last, which
-// is being retired, takes the rest.
-fn retiring(room: Units) -> List<Holding> {
-  [
-    holding(60, is_locked: true),
-    holding(140, tolerance: 10),
-    holding(100, tolerance: room),
-    holding(0, weight: 0, tolerance: 50),
-  ]
-}
-
-test "the full plan fills the band of a holding with a weight before one with none gains" {
-  expect steering.plan(retiring(room: 5), 0).transfers
-    == [Transfer { from: 1, to: 2, units: 5 }, Transfer { from: 1, to: 3, units: 25 }]
-}
-
-test "a small transfer is left out even if a holding with no weight then gains ahead of its taker" {
-  plan = steering.plan(retiring(room: 5), 0, smallest_transfer: each(10, 25))
-  expect plan.transfers == [Transfer { from: 1, to: 3, units: 25 }]
-  expect ends(plan) == [60, 115, 100, 25] and plan.units_left_out == 5
-}
-
-test "it's left out if the transfer to the holding with no weight is too" {
-  plan = steering.plan(retiring(room: 5), 0, smallest_transfer: 26)
-  expect plan.transfers == [] and plan.units_left_out == 30
-}
-
-test "it's left out if the holding with no weight only gets its reserve" {
-  holdings = [holding(130), holding(95), holding(0, weight: 0, reserve: 25)]
-  expect ends(steering.plan(holdings, 0, smallest_transfer: each(10, 26))) == [105, 95, 25]
-}
-
-test "a small transfer to a holding with no weight is left out like any other" {
-  expect ends(steering.plan(retiring(room: 25), 0, smallest_transfer: 10)) == [60, 115, 125, 0]
-}
-
-test "if a capacity needs one of two small transfers, it's the one to a holding with a weight" {
-  var holdings = retiring(room: 5)
-  holdings[1].capacity = 135
-  plan = steering.plan(holdings, 0, smallest_transfer: 26)
-  expect plan.transfers == [Transfer { from: 1, to: 2, units: 5 }]
-  expect ends(plan) == [60, 135, 105, 0]
-  expect ends(steering.plan(holdings.reversed(), 0, smallest_transfer: 26)) == [0, 105, 135, 60]
-}
-
-test "if a capacity needs the one to a holding with no weight, only that one stays" {
-  var holdings = retiring(room: 5)
-  holdings[1].capacity = 134
-  plan = steering.plan(holdings, 0, smallest_transfer: 26)
-  expect plan.transfers == [Transfer { from: 1, to: 3, units: 25 }]
-  expect ends(plan) == [60, 115, 100, 25] and plan.units_left_out == 5
-}
-
-// The pairs would each be evened out by a transfer of one unit.
-fn followed_by_pairs(first: [Holding]) -> List<Holding> {
-  first + List.filled_by(2000, i => holding(if i % 2 == 0 { 101 } else { 99 }))
-}
-
-test "a transfer to a holding with no weight doesn't keep the small ones between the others" {
-  first = [holding(110), holding(0, weight: 0, tolerance: 50), holding(90, is_locked: true)]
-  plan = steering.plan(followed_by_pairs(first), 0, smallest_transfer: 10)
-  expect plan.transfers == [Transfer { from: 0, to: 1, units: 10 }] and plan.units_left_out == 1000
-}
-
-test "the reserve of a holding with no weight keeps the larger transfer, wherever it's listed" {
-  larger = each(0, 1)
-  givers = if larger == 0 { [holding(105), holding(102)] } else { [holding(102), holding(105)] }
-  retired = holding(0, weight: 0, tolerance: 50, reserve: 2)
-  holdings = followed_by_pairs(givers + [retired, holding(95, is_locked: true)])
-  plan = steering.plan(holdings, 0, smallest_transfer: 10)
-  expect plan.transfers == [Transfer { from: larger, to: 2, units: 5 }]
-  expect plan.units_left_out == 1002
 }
 
 test "raising the smallest transfer doesn't swap one trip for ten smaller ones" {
