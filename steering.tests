@@ -1,4 +1,4 @@
-import ./tests/helpers { drifts, holding }
+import ./tests/helpers { bands, drifts, holding }
 
 test "an addition fills the most underweight holdings first" {
   holdings = [holding(10), holding(40), holding(100)]
@@ -57,6 +57,20 @@ test "the plan gives the drift that remains" {
     == [Outcome { units: 30, drift: -20, band }, Outcome { units: 70, drift: 20, band }]
 
   expect result.is_within_bands()
+}
+
+test "the three kinds of tolerance can be mixed, and only the ratios of the weights matter" {
+  holdings = [
+    Holding { units: 500, weight: 3, tolerance: :units(20) },
+    Holding { units: 300, weight: 2, tolerance: :of_total(500) },
+    Holding { units: 200, weight: 2, tolerance: :of_target(1000) },
+  ]
+
+  result = plan(holdings, 10)
+  expect result.adjustments == [0, 0, 10]
+  expect result.transfers == [Transfer { from: 0, to: 2, units: 50 }]
+  expect bands(result) == [(413, 452), (239, 339), (260, 317)] and drifts(result) == [17, 11, -28]
+  expect plan(holdings.map(it => Holding { ..it, weight: it.weight * 100 }), 10) == result
 }
 
 test "a locked holding is passed over" {

@@ -65,6 +65,16 @@ test "a withdrawal drains a holding with no weight only in its turn" {
   expect plan.adjustments == [-10, 0, -30] and plan.transfers == []
 }
 
+test "a withdrawal drains a holding with no weight first if its capacity is 0" {
+  others = [holding(180, tolerance: 100), holding(100, tolerance: 100)]
+  first = steering.plan([holding(20, weight: 0, capacity: 0)] + others, -30)
+  expect first.adjustments == [-20, -10, 0] and first.transfers == []
+
+  in_turn = steering.plan([holding(20, weight: 0)] + others, -30)
+  expect in_turn.adjustments == [-3, -27, 0]
+  expect in_turn.transfers == [Transfer { from: 0, to: 2, units: 17 }]
+}
+
 test "a holding with no weight gets its reserve first, and then what no other can hold" {
   nearly_full = holding(90, capacity: 100)
   holdings = [nearly_full, nearly_full, holding(0, weight: 0, reserve: 10)]
@@ -134,6 +144,30 @@ test "a lock can leave a holding with no weight far over its band, unless its ca
   expect ends(steering.plan(holdings, 0)) == [0, 300, 300, 0]
 }
 
+test "a capacity of 0 empties a holding with no weight only as far as the others have room" {
+  holdings = [
+    holding(100, weight: 0, capacity: 0),
+    holding(40, capacity: 70),
+    holding(60, capacity: 80),
+  ]
+  plan = steering.plan(holdings, 0)
+  expect plan.transfers
+    == [Transfer { from: 0, to: 1, units: 30 }, Transfer { from: 0, to: 2, units: 20 }]
+  expect ends(plan) == [50, 70, 80]
+  expect plan.outcomes.map(outcome => outcome.is_within_limits()) == [false, true, true]
+  expect steering.plan(holdings, 51) fails :no_room(50)
+}
+
+test "a capacity of 0 doesn't empty a holding with no weight that's locked or has a reserve" {
+  others = [holding(40), holding(50)]
+  plan = steering.plan([holding(30, weight: 0, is_locked: true, capacity: 0)] + others, 0)
+  expect plan.transfers == [] and drifts(plan) == [30, -20, -10]
+  expect not plan.is_within_bands() and not plan.is_within_limits()
+
+  reserved = holding(30, weight: 0, reserve: 5, capacity: 0)
+  expect steering.plan([reserved] + others, 0) fails :reserve_above_capacity(0)
+}
+
 // With a smallest transfer
 
 // The second holding is 30 over its band. The third takes what it has room for, and the last, which
@@ -187,6 +221,24 @@ test "if a capacity needs the small transfer to a holding with no weight, only t
   plan = steering.plan(holdings, 0, smallest_transfer: 26)
   expect plan.transfers == [Transfer { from: 1, to: 3, units: 25 }]
   expect ends(plan) == [60, 115, 100, 25] and plan.units_left_out == 5
+}
+
+test "raising the smallest transfer can add a trip, if a holding with no weight is then sent less" {
+  holdings = [
+    holding(60, is_locked: true),
+    holding(140, tolerance: 10, capacity: 135),
+    holding(100, tolerance: 3),
+    holding(100, tolerance: 3),
+    holding(0, weight: 0, tolerance: 50),
+  ]
+
+  lower = steering.plan(holdings, 0, smallest_transfer: 24)
+  expect lower.transfers == [Transfer { from: 1, to: 4, units: 24 }] and lower.units_left_out == 6
+
+  raised = steering.plan(holdings, 0, smallest_transfer: 25)
+  expect raised.transfers
+    == [Transfer { from: 1, to: 2, units: 3 }, Transfer { from: 1, to: 3, units: 3 }]
+  expect raised.units_left_out == 24
 }
 
 // The pairs would each be evened out by a transfer of one unit.

@@ -110,6 +110,13 @@ test "a small transfer stays even if it can only meet part of a reserve" {
   expect ends(plan) == [100, 0, 3] and not plan.is_within_limits()
 }
 
+test "a small transfer stays even if it can only meet part of a capacity" {
+  holdings = [holding(110, capacity: 100), holding(97, capacity: 100)]
+  plan = steering.plan(holdings, 0, smallest_transfer: 10)
+  expect plan.transfers == [Transfer { from: 0, to: 1, units: 3 }] and plan.units_left_out == 0
+  expect ends(plan) == [107, 100] and not plan.is_within_limits()
+}
+
 test "of two small transfers that could each meet a reserve, the smaller is left out" {
   holdings = [holding(105), holding(104), holding(91, reserve: 93)]
   plan = steering.plan(holdings, 0, smallest_transfer: 10)
@@ -121,6 +128,16 @@ test "of two equal small transfers that could each meet a reserve, the earlier i
   holdings = [holding(104), holding(104), holding(92, reserve: 94)]
   plan = steering.plan(holdings, 0, smallest_transfer: 10)
   expect plan.transfers == [Transfer { from: 1, to: 2, units: 4 }] and plan.units_left_out == 4
+}
+
+test "the smallest of three transfers is left out, though it alone would have met both limits" {
+  holdings = [holding(105, capacity: 103), holding(103), holding(97), holding(95, reserve: 97)]
+  expect steering.plan(holdings, 0).transfers.has(Transfer { from: 0, to: 3, units: 2 })
+
+  plan = steering.plan(holdings, 0, smallest_transfer: 10)
+  expect plan.transfers
+    == [Transfer { from: 0, to: 2, units: 3 }, Transfer { from: 1, to: 3, units: 3 }]
+  expect ends(plan) == [102, 100, 100, 98] and plan.units_left_out == 2
 }
 
 test "raising the smallest transfer doesn't swap one trip for ten smaller ones" {
