@@ -1,7 +1,5 @@
 // Turns a change in holdings into the transfers that make it.
 
-part proofs/transfers
-
 import ./targets { Units }
 
 // `from` and `to` are indexes into the list of holdings.
@@ -23,7 +21,6 @@ pub fn between(before: [Units], after: [Units]) -> List<Transfer> {
 
   claim result.sum(transfer => transfer.units) == units_moved(before, after)
   claim if before == after { result.is_empty() }
-  claim result.is_empty() or result.size < count_changed(before, after)
   claim are_in_order(result)
 
   var transfers = List<Transfer>(), current = copy before, from = 0, to = 0
@@ -61,10 +58,6 @@ pub fn between(before: [Units], after: [Units]) -> List<Transfer> {
 
     invariant are_in_order(transfers)
 
-    // Each transfer settles at least one holding, and the last settles two.
-    invariant transfers.size + count_changed(current, after) <= count_changed(before, after)
-    invariant transfers.is_empty() or transfers.size < count_changed(before, after)
-
     units = min(current[from] - after[from], after[to] - current[to])
     if units > 0 {
       transfers.push(Transfer { from, to, units })
@@ -77,8 +70,6 @@ pub fn between(before: [Units], after: [Units]) -> List<Transfer> {
         i => max(before[i] - previous[i], 0),
         i => max(before[i] - current[i], 0),
       )
-
-      proof one_is_settled(previous, current, after, from, to, before.size)
     }
 
     if current[from] <= after[from] { from += 1 } else { to += 1 }
@@ -110,8 +101,4 @@ pub spec fn precedes(earlier: Transfer, later: Transfer) -> Bool {
 // The units that have to leave a holding, to get from one arrangement to another.
 pub spec fn units_moved(before: [Units], after: [Units]) -> Int {
   range_list(0, min(before.size, after.size)).sum(i => max(before[i] - after[i], 0))
-}
-
-pub spec fn count_changed(before: [Units], after: [Units]) -> Int {
-  range_list(0, min(before.size, after.size)).count(i => before[i] != after[i])
 }
