@@ -1,4 +1,4 @@
-// Shares out a total so that holdings are as evenly off their targets as their limits allow.
+// Shares out a total so that holdings are as evenly off their targets as their slots allow.
 //
 // The answer is what you'd get by starting each holding at its least, and handing out one unit at a
 // time to whichever is the most underweight. It's found by searching for the level that they all
@@ -6,7 +6,16 @@
 
 import ./targets { Target, Units }
 
-pub data Slot { least: Units, most: Units, target: Target, enough: Units = 0 } where least <= most
+// What one holding may end with in this sharing. Its least and its most are chosen by the caller
+// for each step, and needn't be the holding's reserve and capacity.
+pub data Slot {
+  least: Units,
+  most: Units,
+  target: Target,
+  // This only settles ties. Of two slots that are equally underweight, one that has fewer units
+  // than this is served first. With 0, it always has enough.
+  enough: Units = 0,
+} where least <= most
 
 // Returns the units for each slot. Of two that are equally underweight, a unit goes to one that
 // doesn't yet have enough, and then to the earlier.
@@ -59,7 +68,7 @@ pub spec fn is_ahead(
   }
 }
 
-// At level 0 a column stands at its mark, and it rises and falls with the level, within its limits.
+// At level 0 a column stands at its mark, and it follows the level between its least and its most.
 data Column { least: Units, most: Units, mark: u64 } where least <= most
 
 // Wide enough to take any column from its least to its most.

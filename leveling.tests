@@ -7,7 +7,7 @@ test "slots end equally far from their targets" {
   expect share_out([slot(10), slot(20), slot(30)], 66) == [12, 22, 32]
 }
 
-test "the others make up for a slot that's at its limit" {
+test "the others make up for a slot that's at its least or its most" {
   expect share_out([slot(10, least: 20), slot(20), slot(30, most: 5)], 48) == [20, 23, 5]
 }
 

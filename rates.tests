@@ -6,7 +6,7 @@ test "with no limit in the way, the rate is the total over the weights" {
   expect common_rate([holding(2), holding(1, 33, 34)], 100) == Rate { units: 100, weight: 3 }
 }
 
-test "the others share what a full holding can't take, and the cost of a reserve" {
+test "the others share what a capacity turns away, and the cost of a reserve" {
   expect common_rate([holding(6, capacity: 400), holding(3), holding(1)], 1001)
     == Rate { units: 601, weight: 4 }
   expect common_rate([holding(6), holding(3), holding(1, 80)], 500)

@@ -27,7 +27,7 @@ pub fn rebalance(positions: [Position], total: Units) -> List<Units> {
     every i, position in positions { result[i] == position.units }
   }
 
-  claim if positions.all(position => not position.is_locked) and has_room(positions, total) {
+  claim if positions.all(position => not position.is_locked) and bands_can_hold(positions, total) {
     every i, position in positions { position.band.has(result[i]) }
   }
 
@@ -71,7 +71,7 @@ fn supply_of(positions: [Position], total: Units) -> Supply {
   proved require total == positions.sum(position => position.units)
   claim positions.sum(position => slot_for(position, result).least) <= total
   claim positions.sum(position => slot_for(position, result).most) >= total
-  claim if positions.all(position => not position.is_locked) and has_room(positions, total) {
+  claim if positions.all(position => not position.is_locked) and bands_can_hold(positions, total) {
     result.zone is :in_band
   }
 
@@ -116,7 +116,7 @@ fn slot_for(position: Position, supply: Supply) -> Slot {
 }
 
 // Whether the bands can hold this total between them.
-pub spec fn has_room(positions: [Position], total: Int) -> Bool {
+pub spec fn bands_can_hold(positions: [Position], total: Int) -> Bool {
   positions.sum(position => position.band.low) <= total
     and positions.sum(position => position.band.high) >= total
 }
@@ -194,13 +194,13 @@ pub spec fn is_fairer(positions: [Position], units: [Units], other: [Units]) -> 
 }
 
 // A holding with no weight only gains past its reserve if every unlocked one with a weight ends
-// with a full band, and only past its own band if they all end at their capacities.
+// at the top of its band, and only past its own band if they all end at their capacities.
 pub spec fn refills_last(positions: [Position], units: [Units]) -> Bool {
-  positions.size == units.size and every i, retired in positions {
+  positions.size == units.size and every i, weightless in positions {
     every j, other in positions {
-      if is_refill(retired, units[i] - 1) and other.has_weight and not other.is_locked {
+      if is_refill(weightless, units[i] - 1) and other.has_weight and not other.is_locked {
         units[j]
-          >= if units[i] > retired.band.high { other.limits.capacity } else { other.band.high }
+          >= if units[i] > weightless.band.high { other.limits.capacity } else { other.band.high }
       }
     }
   }

@@ -12,7 +12,7 @@ import ./rates { has_targets }
 import ./rebalancing
 import ./targets
 import ./transfers { received, sent }
-import ./trips { Stop, Trips }
+import ./trips { AdjustedHolding, Trips }
 
 pub type Holding = positions.Holding
 pub type Units = targets.Units
@@ -146,7 +146,7 @@ pub fn plan(holdings: [Holding], amount: Int, smallest_transfer: Units = 0) -> P
       and (every i, holding in holdings {
         result.outcomes[i].band.has(holding.units + result.adjustments[i])
       }) {
-    result.transfers.is_empty() and result.is_full()
+    result.transfers.is_empty() and result.leaves_nothing_out()
   }
 
   claim if succeeds and not result.transfers.is_empty() {
@@ -157,9 +157,12 @@ pub fn plan(holdings: [Holding], amount: Int, smallest_transfer: Units = 0) -> P
   claim if succeeds { transfers.are_in_order(result.transfers) }
 
   // The plan is worked out with no smallest transfer, and a small one only stays for a limit.
-  claim if succeeds { result.comes_from_draft(holdings, amount, smallest_transfer) }
+  claim if succeeds {
+    result.comes_from_full_plan(holdings, amount, smallest_transfer)
+  }
+
   claim if succeeds { result.needs_each_under(holdings, smallest_transfer) }
-  claim if succeeds and smallest_transfer <= 1 { result.is_full() }
+  claim if succeeds and smallest_transfer <= 1 { result.leaves_nothing_out() }
 
   // Whatever is left out, no other plan ends nearer to the limits.
   claim if succeeds {
@@ -172,7 +175,7 @@ pub fn plan(holdings: [Holding], amount: Int, smallest_transfer: Units = 0) -> P
 
   // If nothing is, none that ends as near is nearer to the bands, and no transfers that do as well
   // on both move fewer units.
-  claim if succeeds and result.is_full() {
+  claim if succeeds and result.leaves_nothing_out() {
     every other: List<Units> {
       if is_reachable(holdings, amount, other) { result.cost() <= result.cost_of(holdings, other) }
     }
@@ -180,7 +183,7 @@ pub fn plan(holdings: [Holding], amount: Int, smallest_transfer: Units = 0) -> P
 
   // Of all those that do as well, these give to the most underweight and take from the most
   // overweight, except that they give to a holding with no weight last.
-  claim if succeeds and result.is_full() {
+  claim if succeeds and result.leaves_nothing_out() {
     every other: List<Units> {
       if is_reachable(holdings, amount, other)
           and result.cost() == result.cost_of(holdings, other) {
@@ -190,7 +193,7 @@ pub fn plan(holdings: [Holding], amount: Int, smallest_transfer: Units = 0) -> P
   }
 
   // No other adjustments that keep to the order would cost less, however they settled its ties.
-  claim if succeeds and result.is_full() {
+  claim if succeeds and result.leaves_nothing_out() {
     every rival: List<Units> {
       every other: List<Units> {
         if result.could_adjust_to(holdings, amount, rate, rival)
@@ -221,7 +224,7 @@ pub fn plan(holdings: [Holding], amount: Int, smallest_transfer: Units = 0) -> P
     }
   }
 
-  claim if succeeds and result.is_full() and is_unhindered(holdings, new_total, rate) {
+  claim if succeeds and result.leaves_nothing_out() and is_unhindered(holdings, new_total, rate) {
     result.is_within_bands()
   }
 
@@ -249,12 +252,12 @@ pub fn plan(holdings: [Holding], amount: Int, smallest_transfer: Units = 0) -> P
     result.stops_at_targets(holdings, rate)
   }
 
-  // A holding that's being retired gets nothing beyond its reserve in a step that leaves room in
+  // A holding with no weight gets nothing beyond its reserve in a step that leaves room in
   // another's band, unless a transfer was left out.
   claim if succeeds { result.spares_weightless(holdings) }
 
   // Sparing it is free. No plan that added less to the others, and more to it, would cost less.
-  claim if succeeds and result.is_full() {
+  claim if succeeds and result.leaves_nothing_out() {
     every rival: List<Units> {
       every other: List<Units> {
         if result.could_refill_to(holdings, amount, rival)
@@ -266,7 +269,7 @@ pub fn plan(holdings: [Holding], amount: Int, smallest_transfer: Units = 0) -> P
   }
 
   // With no tolerance, it gets nothing beyond its reserve while another could take it.
-  claim if succeeds { result.spares_intolerant(holdings) }
+  claim if succeeds { result.spares_weightless_with_no_tolerance(holdings) }
 
   if holdings.find_where(holding => holding.limits().are_crossed()) is some(index) {
     fail :reserve_above_capacity(index)
@@ -314,11 +317,11 @@ pub fn plan(holdings: [Holding], amount: Int, smallest_transfer: Units = 0) -> P
     units_left_out: kept.units_left_out,
   }
 
-  prove stops_after(holdings, proposal.adjustments) == trips.stops_at(midway)
+  prove adjusted_holdings(holdings, proposal.adjustments) == trips.as_adjusted(midway)
   proof small_are_needed(holdings, amount, smallest_transfer, proposal, midway, made)
   proof limits_come_first(holdings, amount, proposal, midway, final, best)
   proof full_plan_is_best(holdings, amount, rate, proposal, start, midway, adjusted, final)
-  prove if proposal.is_full() and is_unhindered(holdings, total, rate) {
+  prove if proposal.leaves_nothing_out() and is_unhindered(holdings, total, rate) {
     proposal.is_within_bands()
   } by {
     bands_can_be_met(holdings, total, rate, start, midway)
@@ -375,7 +378,7 @@ pub proof fn raising_adds_no_trip(holdings: [Holding], amount: Int, lower: Units
 }
 
 // A caller who's told that there's not enough can withdraw that many units, and not one more.
-pub proof fn retry_succeeds(holdings: [Holding], amount: Int, retry: Int) {
+pub proof fn smaller_withdrawal_succeeds(holdings: [Holding], amount: Int, retry: Int) {
   require Int.min_value() <= retry <= 0
   claim if plan(holdings, amount) fails :not_enough(most) {
     (plan(holdings, retry) succeeds) == (-retry <= most)
@@ -456,7 +459,12 @@ pub spec fn rate_for(holdings: [Holding], total: Int) -> Rate {
 
 // Whether the plan is the one that the holdings and the amount alone lead to, less the small
 // transfers that no limit needs in their turns.
-pub spec fn Plan.comes_from_draft(self, holdings: [Holding], amount: Int, smallest: Int) -> Bool {
+pub spec fn Plan.comes_from_full_plan(
+  self,
+  holdings: [Holding],
+  amount: Int,
+  smallest: Int,
+) -> Bool {
   if not (has_targets(holdings) and can_change(holdings, amount)) { return false }
   total = holdings.sum(holding => holding.units) + amount
   start = positions.locate(holdings, total, rates.common_rate(holdings, total))
@@ -473,10 +481,10 @@ pub spec fn Plan.comes_from_draft(self, holdings: [Holding], amount: Int, smalle
   }
 
   midway = positions.with_units(start, adjusted)
-  draft = transfers.between(adjusted, rebalancing.rebalance(midway, total))
+  full = transfers.between(adjusted, rebalancing.rebalance(midway, total))
   @adjustments == changes(holdings, adjusted)
-    and @leaves_out_of(draft, smallest)
-    and @stays_by_turns(holdings, draft, smallest)
+    and @leaves_out_of(full, smallest)
+    and @keeps_small_for_limits(holdings, full, smallest)
 }
 
 // Whether nothing is locked, and the targets add up to the total.
@@ -538,26 +546,26 @@ pub spec fn is_reachable(holdings: [Holding], amount: Int, units: [Units]) -> Bo
 }
 
 // Whether no transfer was left out.
-pub spec fn Plan.is_full(self) -> Bool { @units_left_out == 0 }
+pub spec fn Plan.leaves_nothing_out(self) -> Bool { @units_left_out == 0 }
 
 pub spec fn Plan.is_part_of(self, full: Plan, holdings: [Holding], smallest: Int) -> Bool {
   @adjustments == full.adjustments
     and @leaves_out_of(full.transfers, smallest)
-    and @stays_by_turns(holdings, full.transfers, smallest)
+    and @keeps_small_for_limits(holdings, full.transfers, smallest)
 }
 
 // Whether, of the full plan's small transfers, it has those that a limit needs in their turns.
-pub spec fn Plan.stays_by_turns(
+pub spec fn Plan.keeps_small_for_limits(
   self,
   holdings: [Holding],
   full: [Transfer],
   smallest: Int,
 ) -> Bool {
-  trips.stay_by_turns(stops_after(holdings, @adjustments), full, smallest, @transfers)
+  trips.are_kept_by_turns(adjusted_holdings(holdings, @adjustments), full, smallest, @transfers)
 }
 
-spec fn stops_after(holdings: [Holding], added: [Int]) -> [Stop] {
-  range_list(0, min(holdings.size, added.size)).map(i => Stop {
+spec fn adjusted_holdings(holdings: [Holding], added: [Int]) -> [AdjustedHolding] {
+  range_list(0, min(holdings.size, added.size)).map(i => AdjustedHolding {
     units: holdings[i].units + added[i],
     limits: holdings[i].limits(),
     has_weight: holdings[i].weight > 0,
@@ -570,7 +578,7 @@ pub spec fn Plan.leaves_out_of(self, full: [Transfer], smallest: Int) -> Bool {
     and (every transfer in full { transfer.units < smallest or @transfers.has(transfer) })
     and @transfers.sum(transfer => transfer.units) + @units_left_out
       == full.sum(transfer => transfer.units)
-    and if @is_full() { @transfers == full }
+    and if @leaves_nothing_out() { @transfers == full }
 }
 
 // Without any one of its transfers of fewer units than this, the taker would end under its reserve
@@ -735,7 +743,7 @@ pub spec fn Plan.strays_only_for_limits(self, holdings: [Holding]) -> Bool {
           or other.units <= max(other_before, holdings[j].reserve))
         and (strayed.units <= max(before, strayed.band.high)
           or other.units >= other_before
-          or is_full(holdings[j], other.units))
+          or is_at_capacity(holdings[j], other.units))
     }
   }
 }
@@ -761,38 +769,39 @@ pub spec fn Plan.neglects_none(self, holdings: [Holding], rate: Rate) -> Bool {
 // Whether the adjustments, and then a full plan's transfers, only take a holding with no weight
 // past its reserve if they leave every unlocked one with a weight at the top of its band, or above.
 pub spec fn Plan.spares_weightless(self, holdings: [Holding]) -> Bool {
-  holdings.size == @outcomes.size == @adjustments.size and every i, retired in holdings {
+  holdings.size == @outcomes.size == @adjustments.size and every i, weightless in holdings {
     every j, other in holdings {
-      if retired.weight == 0 and other.weight > 0 and not other.is_locked {
+      if weightless.weight == 0 and other.weight > 0 and not other.is_locked {
         top = @outcomes[j].band.high
-        (@adjustments[i] <= max(retired.reserve - retired.units, 0)
+        (@adjustments[i] <= max(weightless.reserve - weightless.units, 0)
             or other.units + @adjustments[j] >= top)
-          and (not @is_full()
+          and (not @leaves_nothing_out()
             or received(@transfers, i) == 0
-            or @outcomes[i].units <= retired.reserve
+            or @outcomes[i].units <= weightless.reserve
             or @outcomes[j].units >= top)
       }
     }
   }
 }
 
-// Whether they only take one with no tolerance past its reserve if they leave those others full.
-pub spec fn Plan.spares_intolerant(self, holdings: [Holding]) -> Bool {
-  holdings.size == @outcomes.size == @adjustments.size and every i, retired in holdings {
+// Whether they only take one with no tolerance past its reserve if they leave those others at
+// their capacities.
+pub spec fn Plan.spares_weightless_with_no_tolerance(self, holdings: [Holding]) -> Bool {
+  holdings.size == @outcomes.size == @adjustments.size and every i, weightless in holdings {
     every j, other in holdings {
-      is_strict = retired.weight == 0 and retired.tolerance is :units(0)
+      is_strict = weightless.weight == 0 and weightless.tolerance is :units(0)
       if is_strict and other.weight > 0 and not other.is_locked {
-        (@adjustments[i] <= max(retired.reserve - retired.units, 0)
-            or is_full(other, other.units + @adjustments[j]))
+        (@adjustments[i] <= max(weightless.reserve - weightless.units, 0)
+            or is_at_capacity(other, other.units + @adjustments[j]))
           and (received(@transfers, i) == 0
-            or @outcomes[i].units <= retired.reserve
-            or is_full(other, @outcomes[j].units))
+            or @outcomes[i].units <= weightless.reserve
+            or is_at_capacity(other, @outcomes[j].units))
       }
     }
   }
 }
 
-pub spec fn is_full(holding: Holding, units: Int) -> Bool {
+pub spec fn is_at_capacity(holding: Holding, units: Int) -> Bool {
   holding.capacity is some(capacity) and units >= capacity
 }
 

@@ -87,7 +87,7 @@ test "nothing is pushed out of its band while another holding has room" {
   expect plan(stocked, -60).adjustments == [0, -22, -38]
 }
 
-test "once every band is full, the rest goes to those that are least over their targets" {
+test "once every band is filled, the rest goes to those that are least over their targets" {
   // The targets are 100 each, and the bands end at 102, 110 and 100.
   holdings = [
     holding(0, is_locked: true),

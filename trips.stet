@@ -21,9 +21,9 @@ pub fn leave_out_small(positions: [Position], take full: Trips, smallest: Units)
   claim result.start_from(positions) and result.are_part_of(full, positions, smallest)
   claim if smallest <= 1 { result.units_left_out == full.units_left_out }
   claim result.are_all_needed(positions, smallest)
-  claim stay_by_turns(stops_at(positions), full.transfers, smallest, result.transfers)
+  claim are_kept_by_turns(as_adjusted(positions), full.transfers, smallest, result.transfers)
 
-  proof none_is_small(stops_at(positions), full.transfers, smallest)
+  proof none_is_small(as_adjusted(positions), full.transfers, smallest)
 
   // Every transfer moves at least one unit.
   if smallest <= 1 { return full }
@@ -32,13 +32,13 @@ pub fn leave_out_small(positions: [Position], take full: Trips, smallest: Units)
   spec emptied = kept
   kept.transfers.retain(transfer => transfer.units > 0)
   proof empties_can_go(positions, full, smallest, emptied, kept)
-  proof turns_survive(stops_at(positions), full.transfers, smallest, emptied.transfers)
+  proof turns_survive(as_adjusted(positions), full.transfers, smallest, emptied.transfers)
   kept
 }
 
 // Takes each small transfer in its turn, and sets its units to 0 unless a limit needs it by then.
 fn empty_needless(positions: [Position], full: Trips, smallest: Units) -> Trips {
-  spec stops = stops_at(positions)
+  spec holdings = as_adjusted(positions)
 
   proved require full.start_from(positions)
   claim result.balance(positions) and result.account_for(full, positions)
@@ -48,7 +48,7 @@ fn empty_needless(positions: [Position], full: Trips, smallest: Units) -> Trips 
   }
 
   claim every at, transfer in full.transfers {
-    if transfer.units < smallest { has_had_turn(stops, full.transfers, result.transfers, at) }
+    if transfer.units < smallest { has_had_turn(holdings, full.transfers, result.transfers, at) }
   }
 
   proof givers_never_take(positions, full)
@@ -64,13 +64,13 @@ fn empty_needless(positions: [Position], full: Trips, smallest: Units) -> Trips 
     }
 
     invariant every i in 0..turn {
-      has_had_turn(stops, full.transfers, kept.transfers, turns[i])
+      has_had_turn(holdings, full.transfers, kept.transfers, turns[i])
     }
 
     transfer = full.transfers[at]
     spec before = kept
     prove every i, other in full.transfers {
-      if kept.transfers[i].units == 0 { goes_before(stops, other, transfer) }
+      if kept.transfers[i].units == 0 { goes_before(holdings, other, transfer) }
     }
 
     if not is_needed(positions, kept.units, transfer) {
@@ -91,7 +91,7 @@ fn empty_needless(positions: [Position], full: Trips, smallest: Units) -> Trips 
 // Returns the indexes of the small transfers. Those to a holding with no weight are first, and
 // within each group the smaller are, and then the earlier.
 fn small_in_turn(positions: [Position], transfers: [Transfer], smallest: Units) -> List<Size> {
-  spec stops = stops_at(positions)
+  spec holdings = as_adjusted(positions)
 
   proved require are_in_order(transfers)
   proved require every transfer in transfers { transfer.to < positions.size }
@@ -99,7 +99,7 @@ fn small_in_turn(positions: [Position], transfers: [Transfer], smallest: Units) 
   claim every at, transfer in transfers { transfer.units >= smallest or result.has(at) }
   claim every j in 0..result.size {
     every i in 0..j {
-      goes_before(stops, transfers[result[i]], transfers[result[j]])
+      goes_before(holdings, transfers[result[i]], transfers[result[j]])
     }
   }
 
@@ -190,47 +190,51 @@ pub spec fn meet_limits_as(positions: [Position], units: [Units], full: [Units])
   }
 }
 
-// What the rule of turns needs to know about a holding. Its units are those before any transfer.
-pub spec data Stop { units: Int, limits: Limits, has_weight: Bool }
+// A holding after its adjustment and before any transfer, with just what the turns depend on.
+pub spec data AdjustedHolding { units: Int, limits: Limits, has_weight: Bool }
 
-pub spec fn stops_at(positions: [Position]) -> [Stop] {
-  positions.map(it => Stop { units: it.units, limits: it.limits, has_weight: it.has_weight })
+pub spec fn as_adjusted(positions: [Position]) -> [AdjustedHolding] {
+  positions.map(it => AdjustedHolding {
+    units: it.units,
+    limits: it.limits,
+    has_weight: it.has_weight,
+  })
 }
 
 // Whether the transfers that stay are the large ones, and the small ones that a limit needs when
 // their turns come.
-pub spec fn stay_by_turns(
-  stops: [Stop],
+pub spec fn are_kept_by_turns(
+  holdings: [AdjustedHolding],
   full: [Transfer],
   smallest: Int,
   kept: [Transfer],
 ) -> Bool {
   opaque
-  kept == full.filter(it => it.units >= smallest or is_needed_in_turn(stops, full, kept, it))
+  kept == full.filter(it => it.units >= smallest or is_needed_in_turn(holdings, full, kept, it))
 }
 
 // Whether, without the transfer, its taker would end under its reserve or its giver over its
 // capacity, counting all those that haven't been left out before it.
 pub spec fn is_needed_in_turn(
-  stops: [Stop],
+  holdings: [AdjustedHolding],
   full: [Transfer],
   kept: [Transfer],
   transfer: Transfer,
 ) -> Bool {
   opaque
-  giver = stops.get(transfer.from) else return false
-  taker = stops.get(transfer.to) else return false
-  so_far = full.filter(other => kept.has(other) or not goes_before(stops, other, transfer))
+  giver = holdings.get(transfer.from) else return false
+  taker = holdings.get(transfer.to) else return false
+  so_far = full.filter(other => kept.has(other) or not goes_before(holdings, other, transfer))
   taker.units + received(so_far, transfer.to) - transfer.units < taker.limits.reserve
     or giver.units - sent(so_far, transfer.from) + transfer.units > giver.limits.capacity
 }
 
 // The transfers are listed by giver and then by taker, so those say which of two is the earlier.
-pub spec fn goes_before(stops: [Stop], first: Transfer, second: Transfer) -> Bool {
-  (not is_to_weightless(stops, first), first.units, first.from, first.to)
-    < (not is_to_weightless(stops, second), second.units, second.from, second.to)
+pub spec fn goes_before(holdings: [AdjustedHolding], first: Transfer, second: Transfer) -> Bool {
+  (not is_to_weightless(holdings, first), first.units, first.from, first.to)
+    < (not is_to_weightless(holdings, second), second.units, second.from, second.to)
 }
 
-pub spec fn is_to_weightless(stops: [Stop], transfer: Transfer) -> Bool {
-  transfer.to < stops.size and not stops[transfer.to].has_weight
+pub spec fn is_to_weightless(holdings: [AdjustedHolding], transfer: Transfer) -> Bool {
+  transfer.to < holdings.size and not holdings[transfer.to].has_weight
 }

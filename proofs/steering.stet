@@ -80,7 +80,7 @@ proof fn full_plan_is_best(
       and proposal.outcomes[i].units == final[i]
   }
 
-  require if proposal.is_full() {
+  require if proposal.leaves_nothing_out() {
     proposal.transfers.sum(transfer => transfer.units) == transfers.units_moved(adjusted, final)
       and (every other: List<Units> {
         if rebalancing.is_arrangement(midway, other) {
@@ -96,7 +96,7 @@ proof fn full_plan_is_best(
   }
 
   claim every other: List<Units> {
-    if proposal.is_full() and is_reachable(holdings, amount, other) {
+    if proposal.leaves_nothing_out() and is_reachable(holdings, amount, other) {
       proposal.cost() <= proposal.cost_of(holdings, other)
     }
   } by {
@@ -104,7 +104,7 @@ proof fn full_plan_is_best(
   }
 
   claim every other: List<Units> {
-    if proposal.is_full()
+    if proposal.leaves_nothing_out()
         and is_reachable(holdings, amount, other)
         and proposal.cost() == proposal.cost_of(holdings, other) {
       proposal.is_fairer_than(holdings, rate, other)
@@ -146,9 +146,9 @@ proof fn higher_keeps_fewer(
   claim after.transfers.size <= before.transfers.size
   claim every transfer in after.transfers { before.transfers.has(transfer) }
 
-  stops = stops_after(holdings, full.adjustments)
-  prove before.sent_to_weightless(holdings) == trips.sent_to_weightless(stops, before.transfers)
-  trips.higher_keeps_fewer(stops, full.transfers, lower, higher, before.transfers, after.transfers)
+  midway = adjusted_holdings(holdings, full.adjustments)
+  prove before.sent_to_weightless(holdings) == trips.sent_to_weightless(midway, before.transfers)
+  trips.higher_keeps_fewer(midway, full.transfers, lower, higher, before.transfers, after.transfers)
 }
 
 proof fn same_strays(
@@ -249,7 +249,7 @@ proof fn bands_can_be_met(
   }
 
   require rates.adds_up(holdings, total, rate)
-  claim rebalancing.has_room(midway, total)
+  claim rebalancing.bands_can_hold(midway, total)
 
   surround_first(holdings, midway, rate, holdings.size)
 }
@@ -330,7 +330,7 @@ proof fn weightless_are_spared(
   require is_midway(holdings, amount, proposal, midway),
     proposal.serves_furthest_first(holdings, rate)
   require final.size == holdings.size
-  require if proposal.is_full() { rebalancing.refills_last(midway, final) }
+  require if proposal.leaves_nothing_out() { rebalancing.refills_last(midway, final) }
   require every i in 0..holdings.size {
     proposal.outcomes[i].units == final[i]
       and received(proposal.transfers, i) == max(final[i] - midway[i].units, 0)
@@ -365,7 +365,7 @@ proof fn no_tolerance_takes_nothing(
 
   require final.sum() == total
 
-  claim proposal.spares_intolerant(holdings)
+  claim proposal.spares_weightless_with_no_tolerance(holdings)
 
   prove every i, holding in holdings {
     if holding.weight == 0 and holding.tolerance is :units(0) {

@@ -1,6 +1,7 @@
 part of steering
 
-// Why no other way of settling ties would cost less, and nor would refilling a retired holding.
+// Why no other way of settling ties would cost less, and nor would refilling a holding with no
+// weight.
 //
 // Wherever a rival puts a unit instead, it does no more for the limits or the bands there. So its
 // transfers can't come to less.
@@ -20,14 +21,14 @@ proof fn no_rival_costs_less(
     midway[i].units == adjusted[i] and proposal.outcomes[i].units == final[i]
   }
 
-  require if proposal.is_full() {
+  require if proposal.leaves_nothing_out() {
     proposal.transfers.sum(transfer => transfer.units) == transfers.units_moved(adjusted, final)
       and rebalancing.beats_rivals(midway, final)
   }
 
   claim every rival: List<Units> {
     every other: List<Units> {
-      if proposal.is_full()
+      if proposal.leaves_nothing_out()
           and is_rival(holdings, amount, rate, proposal, rival)
           and is_reachable(holdings, amount, other) {
         proposal.cost() <= proposal.cost_between(rival, other)

@@ -1,9 +1,14 @@
 part of trips
 
 // Whether the transfer has been emptied if, and only if, no limit needed it in its turn.
-spec fn has_had_turn(stops: [Stop], full: [Transfer], emptied: [Transfer], at: Int) -> Bool {
+spec fn has_had_turn(
+  holdings: [AdjustedHolding],
+  full: [Transfer],
+  emptied: [Transfer],
+  at: Int,
+) -> Bool {
   0 <= at < full.size == emptied.size
-    and (emptied[at].units > 0) == is_needed_in_turn(stops, full, emptied, full[at])
+    and (emptied[at].units > 0) == is_needed_in_turn(holdings, full, emptied, full[at])
 }
 
 proof fn order_is_strict(transfers: [Transfer]) {
@@ -24,18 +29,18 @@ proof fn emptied_are_gone(full: [Transfer], smallest: Int, emptied: [Transfer]) 
 }
 
 proof fn only_earlier_turns_matter(
-  stops: [Stop],
+  holdings: [AdjustedHolding],
   full: [Transfer],
   kept: [Transfer],
   other: [Transfer],
   transfer: Transfer,
 ) {
   require every earlier in full {
-    if goes_before(stops, earlier, transfer) { kept.has(earlier) == other.has(earlier) }
+    if goes_before(holdings, earlier, transfer) { kept.has(earlier) == other.has(earlier) }
   }
 
-  claim is_needed_in_turn(stops, full, kept, transfer)
-    == is_needed_in_turn(stops, full, other, transfer)
+  claim is_needed_in_turn(holdings, full, kept, transfer)
+    == is_needed_in_turn(holdings, full, other, transfer)
 }
 
 // The units that the loop keeps are those that the transfers so far lead to.
@@ -46,30 +51,30 @@ proof fn units_are_current(
   trips: Trips,
   at: Int,
 ) {
-  spec stops = stops_at(positions)
+  spec holdings = as_adjusted(positions)
 
   require are_in_order(full), every transfer in full { transfer.units > 0 }
   require trips.balance(positions), has_small_emptied(trips.transfers, full, smallest)
   require 0 <= at < full.size, trips.transfers[at].units > 0
   require every i, other in full {
-    if trips.transfers[i].units == 0 { goes_before(stops, other, full[at]) }
+    if trips.transfers[i].units == 0 { goes_before(holdings, other, full[at]) }
   }
 
   claim is_needed(positions, trips.units, full[at])
-    == is_needed_in_turn(stops, full, trips.transfers, full[at])
+    == is_needed_in_turn(holdings, full, trips.transfers, full[at])
 
   transfer = full[at]
-  so_far = full.filter(it => trips.transfers.has(it) or not goes_before(stops, it, transfer))
+  so_far = full.filter(it => trips.transfers.has(it) or not goes_before(holdings, it, transfer))
   emptied_are_gone(full, smallest, trips.transfers)
   same_rest(
     full,
     trips.transfers,
-    it => trips.transfers.has(it) or not goes_before(stops, it, transfer),
+    it => trips.transfers.has(it) or not goes_before(holdings, it, transfer),
   )
   prove received(so_far, transfer.to) == received(trips.transfers, transfer.to)
   prove sent(so_far, transfer.from) == sent(trips.transfers, transfer.from)
   one_can_be_emptied(positions, trips, at)
-  unfold is_needed_in_turn(stops, full, trips.transfers, transfer)
+  unfold is_needed_in_turn(holdings, full, trips.transfers, transfer)
 }
 
 proof fn same_rest(full: [Transfer], emptied: [Transfer], stays: fn(Transfer) -> Bool) {
@@ -94,13 +99,13 @@ proof fn turn_is_taken(
   at: Int,
   after: [Transfer],
 ) {
-  spec stops = stops_at(positions)
+  spec holdings = as_adjusted(positions)
 
   require are_in_order(full), every transfer in full { transfer.units > 0 }
   require before.balance(positions), has_small_emptied(before.transfers, full, smallest)
   require 0 <= at < full.size, before.transfers[at].units > 0, full[at].units < smallest
   require every i, other in full {
-    if before.transfers[i].units == 0 { goes_before(stops, other, full[at]) }
+    if before.transfers[i].units == 0 { goes_before(holdings, other, full[at]) }
   }
 
   require if is_needed(positions, before.units, full[at]) {
@@ -109,58 +114,68 @@ proof fn turn_is_taken(
     after == before.transfers.with_item_at(at, Transfer { ..full[at], units: 0 })
   }
 
-  claim has_had_turn(stops, full, after, at)
+  claim has_had_turn(holdings, full, after, at)
   claim every i, earlier in full {
-    if goes_before(stops, earlier, full[at]) and has_had_turn(stops, full, before.transfers, i) {
-      has_had_turn(stops, full, after, i)
+    if goes_before(holdings, earlier, full[at])
+        and has_had_turn(holdings, full, before.transfers, i) {
+      has_had_turn(holdings, full, after, i)
     }
   }
 
   units_are_current(positions, full, smallest, before, at)
   emptied_are_gone(full, smallest, before.transfers)
   prove every earlier in full {
-    if goes_before(stops, earlier, full[at]) {
-      is_needed_in_turn(stops, full, before.transfers, earlier)
-        == is_needed_in_turn(stops, full, after, earlier)
+    if goes_before(holdings, earlier, full[at]) {
+      is_needed_in_turn(holdings, full, before.transfers, earlier)
+        == is_needed_in_turn(holdings, full, after, earlier)
     }
   } by {
-    only_earlier_turns_matter(stops, full, before.transfers, after, earlier)
+    only_earlier_turns_matter(holdings, full, before.transfers, after, earlier)
   }
 }
 
-proof fn turns_survive(stops: [Stop], full: [Transfer], smallest: Int, emptied: [Transfer]) {
+proof fn turns_survive(
+  holdings: [AdjustedHolding],
+  full: [Transfer],
+  smallest: Int,
+  emptied: [Transfer],
+) {
   require has_small_emptied(emptied, full, smallest), every transfer in full { transfer.units > 0 }
   require every at, transfer in full {
-    if transfer.units < smallest { has_had_turn(stops, full, emptied, at) }
+    if transfer.units < smallest { has_had_turn(holdings, full, emptied, at) }
   }
 
   spec kept = emptied.filter(transfer => transfer.units > 0)
 
-  claim stay_by_turns(stops, full, smallest, kept)
+  claim are_kept_by_turns(holdings, full, smallest, kept)
 
   prove every transfer in full {
-    is_needed_in_turn(stops, full, kept, transfer)
-      == is_needed_in_turn(stops, full, emptied, transfer)
+    is_needed_in_turn(holdings, full, kept, transfer)
+      == is_needed_in_turn(holdings, full, emptied, transfer)
   } by {
-    only_earlier_turns_matter(stops, full, kept, emptied, transfer)
+    only_earlier_turns_matter(holdings, full, kept, emptied, transfer)
   }
 
-  same_rest(full, emptied, it => it.units >= smallest or is_needed_in_turn(stops, full, kept, it))
+  same_rest(
+    full,
+    emptied,
+    it => it.units >= smallest or is_needed_in_turn(holdings, full, kept, it),
+  )
 }
 
-proof fn none_is_small(stops: [Stop], full: [Transfer], smallest: Int) {
+proof fn none_is_small(holdings: [AdjustedHolding], full: [Transfer], smallest: Int) {
   require every transfer in full { transfer.units > 0 }
-  claim if smallest <= 1 { stay_by_turns(stops, full, smallest, full) }
+  claim if smallest <= 1 { are_kept_by_turns(holdings, full, smallest, full) }
 }
 
-pub spec fn sent_to_weightless(stops: [Stop], transfers: [Transfer]) -> Int {
-  transfers.sum(it => if is_to_weightless(stops, it) { it.units } else { 0 })
+pub spec fn sent_to_weightless(holdings: [AdjustedHolding], transfers: [Transfer]) -> Int {
+  transfers.sum(it => if is_to_weightless(holdings, it) { it.units } else { 0 })
 }
 
 // The transfers to holdings with no weight go first, so the higher size keeps no new one of those.
 // If it keeps as many units then it keeps them all, and the other turns start from the same place.
 pub proof fn higher_keeps_fewer(
-  stops: [Stop],
+  holdings: [AdjustedHolding],
   full: [Transfer],
   lower: Int,
   higher: Int,
@@ -168,51 +183,62 @@ pub proof fn higher_keeps_fewer(
   after: [Transfer],
 ) {
   require lower <= higher, every transfer in full { transfer.units > 0 }
-  require stay_by_turns(stops, full, lower, before), stay_by_turns(stops, full, higher, after)
-  require sent_to_weightless(stops, after) >= sent_to_weightless(stops, before)
+  require are_kept_by_turns(holdings, full, lower, before),
+    are_kept_by_turns(holdings, full, higher, after)
+  require sent_to_weightless(holdings, after) >= sent_to_weightless(holdings, before)
 
   claim after.size <= before.size and every transfer in after { before.has(transfer) }
 
-  are_decided_by_turns(stops, full, lower, before)
-  are_decided_by_turns(stops, full, higher, after)
+  are_decided_by_turns(holdings, full, lower, before)
+  are_decided_by_turns(holdings, full, higher, after)
   prove every it in full {
-    if is_to_weightless(stops, it) and it.units < lower { before.has(it) == after.has(it) }
+    if is_to_weightless(holdings, it) and it.units < lower { before.has(it) == after.has(it) }
   } by {
-    turns_agree(stops, full, lower, higher, before, after, it)
+    turns_agree(holdings, full, lower, higher, before, after, it)
   }
 
-  prove sent_to_weightless(stops, after)
-    == full.sum(it => if is_to_weightless(stops, it) and after.has(it) { it.units } else { 0 })
+  prove sent_to_weightless(holdings, after)
+    == full.sum(it => if is_to_weightless(holdings, it) and after.has(it) { it.units } else { 0 })
 
   // Each has some units, so to lose any of them would be to send fewer.
   prove every it in full {
-    if is_to_weightless(stops, it) { before.has(it) == after.has(it) }
+    if is_to_weightless(holdings, it) { before.has(it) == after.has(it) }
   }
 
   prove every it in full {
     if it.units < lower { before.has(it) == after.has(it) }
   } by {
-    turns_agree(stops, full, lower, higher, before, after, it)
+    turns_agree(holdings, full, lower, higher, before, after, it)
   }
 
   prove full.count(it => after.has(it)) <= full.count(it => before.has(it))
 }
 
-spec fn are_decided(stops: [Stop], full: [Transfer], smallest: Int, kept: [Transfer]) -> Bool {
+spec fn are_decided(
+  holdings: [AdjustedHolding],
+  full: [Transfer],
+  smallest: Int,
+  kept: [Transfer],
+) -> Bool {
   every it in full {
-    kept.has(it) == (it.units >= smallest or is_needed_in_turn(stops, full, kept, it))
+    kept.has(it) == (it.units >= smallest or is_needed_in_turn(holdings, full, kept, it))
   }
 }
 
-proof fn are_decided_by_turns(stops: [Stop], full: [Transfer], smallest: Int, kept: [Transfer]) {
-  require stay_by_turns(stops, full, smallest, kept)
-  claim are_decided(stops, full, smallest, kept)
+proof fn are_decided_by_turns(
+  holdings: [AdjustedHolding],
+  full: [Transfer],
+  smallest: Int,
+  kept: [Transfer],
+) {
+  require are_kept_by_turns(holdings, full, smallest, kept)
+  claim are_decided(holdings, full, smallest, kept)
   claim kept == full.filter(it => kept.has(it))
 }
 
 // A transfer that's under both sizes has the same fate with each, since all before it have.
 proof fn turns_agree(
-  stops: [Stop],
+  holdings: [AdjustedHolding],
   full: [Transfer],
   lower: Int,
   higher: Int,
@@ -220,23 +246,23 @@ proof fn turns_agree(
   after: [Transfer],
   transfer: Transfer,
 ) {
-  require are_decided(stops, full, lower, before), are_decided(stops, full, higher, after)
+  require are_decided(holdings, full, lower, before), are_decided(holdings, full, higher, after)
   require full.has(transfer), transfer.units < lower <= higher
-  require is_to_weightless(stops, transfer) or every it in full {
-    if is_to_weightless(stops, it) { before.has(it) == after.has(it) }
+  require is_to_weightless(holdings, transfer) or every it in full {
+    if is_to_weightless(holdings, it) { before.has(it) == after.has(it) }
   }
 
   decreases (transfer.units, transfer.from, transfer.to)
   claim before.has(transfer) == after.has(transfer)
 
   prove every it in full {
-    if goes_before(stops, it, transfer)
-        and is_to_weightless(stops, it) == is_to_weightless(stops, transfer) {
+    if goes_before(holdings, it, transfer)
+        and is_to_weightless(holdings, it) == is_to_weightless(holdings, transfer) {
       before.has(it) == after.has(it)
     }
   } by {
-    turns_agree(stops, full, lower, higher, before, after, it)
+    turns_agree(holdings, full, lower, higher, before, after, it)
   }
 
-  only_earlier_turns_matter(stops, full, before, after, transfer)
+  only_earlier_turns_matter(holdings, full, before, after, transfer)
 }

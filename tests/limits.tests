@@ -54,7 +54,7 @@ fn warehouse(units: Units, weight: Units, reserve: Units = 0, capacity: Units? =
   Holding { units, weight, tolerance: :of_target(1000), reserve, capacity }
 }
 
-test "what a full holding can't take is shared among the others by weight" {
+test "what a holding at its capacity can't take is shared among the others by weight" {
   holdings = [
     warehouse(380, weight: 6, capacity: 400),
     warehouse(190, weight: 3),

@@ -76,8 +76,8 @@ test "a withdrawal drains a holding with no weight first if its capacity is 0" {
 }
 
 test "a holding with no weight gets its reserve first, and then what no other can hold" {
-  nearly_full = holding(90, capacity: 100)
-  holdings = [nearly_full, nearly_full, holding(0, weight: 0, reserve: 10)]
+  near_capacity = holding(90, capacity: 100)
+  holdings = [near_capacity, near_capacity, holding(0, weight: 0, reserve: 10)]
   small = steering.plan(holdings, 15)
   expect small.adjustments == [3, 2, 10] and small.transfers == []
 
