@@ -1,6 +1,13 @@
 // Leaves out the transfers that are too small to be worth a trip.
 //
-// That may leave a holding outside its band. But a small transfer stays if a limit needs it.
+// That may leave a holding outside its band, but a small transfer stays if a limit needs it. Where
+// a limit needs only some of them, the order matters, so each takes a turn:
+// 1. Those to a holding with no weight come before the others.
+// 2. Within each of those two groups, the smaller comes first.
+// 3. Of two of the same size, the earlier comes first.
+//
+// In its turn, a transfer is struck out unless its taker would then end under its reserve, or its
+// giver over its capacity, counting all those that haven't been struck out so far.
 
 part proofs/trips, proofs/turns
 
@@ -28,21 +35,22 @@ pub fn leave_out_small(positions: [Position], take full: Trips, smallest: Units)
   // Every transfer moves at least one unit.
   if smallest <= 1 { return full }
 
-  var kept = empty_needless(positions, full, smallest)
-  spec emptied = kept
+  var kept = strike_out_needless(positions, full, smallest)
+  spec marked = kept
   kept.transfers.retain(transfer => transfer.units > 0)
-  proof empties_can_go(positions, full, smallest, emptied, kept)
-  proof turns_survive(as_adjusted(positions), full.transfers, smallest, emptied.transfers)
+  proof struck_out_can_go(positions, full, smallest, marked, kept)
+  proof turns_survive(as_adjusted(positions), full.transfers, smallest, marked.transfers)
   kept
 }
 
-// Takes each small transfer in its turn, and sets its units to 0 unless a limit needs it by then.
-fn empty_needless(positions: [Position], full: Trips, smallest: Units) -> Trips {
+// Gives each small transfer its turn. One that's struck out stays in the list with 0 units, since
+// removing it there and then would change the indexes in the later turns, and take quadratic time.
+fn strike_out_needless(positions: [Position], full: Trips, smallest: Units) -> Trips {
   spec holdings = as_adjusted(positions)
 
   proved require full.start_from(positions)
   claim result.balance(positions) and result.account_for(full, positions)
-  claim has_small_emptied(result.transfers, full.transfers, smallest)
+  claim has_small_struck_out(result.transfers, full.transfers, smallest)
   claim every transfer in result.transfers {
     if 0 < transfer.units < smallest { is_needed(positions, result.units, transfer) }
   }
@@ -56,7 +64,7 @@ fn empty_needless(positions: [Position], full: Trips, smallest: Units) -> Trips 
   var kept = full
   for turn, at in turns {
     invariant kept.balance(positions) and kept.account_for(full, positions)
-    invariant has_small_emptied(kept.transfers, full.transfers, smallest)
+    invariant has_small_struck_out(kept.transfers, full.transfers, smallest)
     invariant every i in turn..turns.size { kept.transfers[turns[i]].units > 0 }
     invariant every i in 0..turn {
       kept.transfers[turns[i]].units == 0
@@ -74,7 +82,7 @@ fn empty_needless(positions: [Position], full: Trips, smallest: Units) -> Trips 
     }
 
     if not is_needed(positions, kept.units, transfer) {
-      proof one_can_be_emptied(positions, kept, at)
+      proof one_can_be_struck_out(positions, kept, at)
       kept.transfers[at].units = 0
       kept.units[transfer.from] += transfer.units
       kept.units[transfer.to] -= transfer.units
@@ -88,8 +96,16 @@ fn empty_needless(positions: [Position], full: Trips, smallest: Units) -> Trips 
   kept
 }
 
-// Returns the indexes of the small transfers. Those to a holding with no weight are first, and
-// within each group the smaller are, and then the earlier.
+// The place of the transfer at index `at` in the order. Turns are compared a field at a time.
+data Turn { group: Int, units: Units, at: Size }
+
+Turn is Ordered
+
+fn group_for(taker: Position) -> Int {
+  if taker.has_weight { 2 } else { 1 }
+}
+
+// Returns the indexes of the small transfers, in the order of their turns.
 fn small_in_turn(positions: [Position], transfers: [Transfer], smallest: Units) -> List<Size> {
   spec holdings = as_adjusted(positions)
 
@@ -103,26 +119,27 @@ fn small_in_turn(positions: [Position], transfers: [Transfer], smallest: Units) 
     }
   }
 
-  var turns = List<(Bool, Units, Size)>()
+  var turns = List<Turn>()
   for at, transfer in transfers {
-    invariant every turn in turns { turn.2 < at and transfers[turn.2].units < smallest }
+    invariant every turn in turns { turn.at < at and transfers[turn.at].units < smallest }
     invariant every i in 0..at {
-      transfers[i].units >= smallest or turns.any(turn => turn.2 == i)
+      transfers[i].units >= smallest or turns.any(turn => turn.at == i)
     }
 
-    invariant turns.all_distinct(turn => turn.2)
+    invariant turns.all_distinct(turn => turn.at)
     invariant every turn in turns {
-      turn.0 == positions[transfers[turn.2].to].has_weight and turn.1 == transfers[turn.2].units
+      turn.group == group_for(positions[transfers[turn.at].to])
+        and turn.units == transfers[turn.at].units
     }
 
     if transfer.units < smallest {
-      turns.push((positions[transfer.to].has_weight, transfer.units, at))
+      turns.push(Turn { group: group_for(positions[transfer.to]), units: transfer.units, at })
     }
   }
 
   turns.sort()
   proof order_is_strict(transfers)
-  turns.map(((_, _, at)) => at)
+  turns.map(turn => turn.at)
 }
 
 // Whether, without the transfer, its taker would end with too little or its giver with too much.
@@ -231,8 +248,11 @@ pub spec fn is_needed_in_turn(
 
 // The transfers are listed by giver and then by taker, so those say which of two is the earlier.
 pub spec fn goes_before(holdings: [AdjustedHolding], first: Transfer, second: Transfer) -> Bool {
-  (not is_to_weightless(holdings, first), first.units, first.from, first.to)
-    < (not is_to_weightless(holdings, second), second.units, second.from, second.to)
+  if is_to_weightless(holdings, first) != is_to_weightless(holdings, second) {
+    return is_to_weightless(holdings, first)
+  }
+
+  (first.units, first.from, first.to) < (second.units, second.from, second.to)
 }
 
 pub spec fn is_to_weightless(holdings: [AdjustedHolding], transfer: Transfer) -> Bool {

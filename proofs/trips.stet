@@ -16,7 +16,7 @@ pub proof fn rules_survive(positions: [Position], units: [Units], full: [Units])
 }
 
 // Whether these are the full transfers, with the units of some small ones set to 0.
-spec fn has_small_emptied(transfers: [Transfer], full: [Transfer], smallest: Int) -> Bool {
+spec fn has_small_struck_out(transfers: [Transfer], full: [Transfer], smallest: Int) -> Bool {
   transfers.size == full.size and every at, transfer in transfers {
     transfer == full[at]
       or (transfer == Transfer { ..full[at], units: 0 } and full[at].units < smallest)
@@ -24,7 +24,7 @@ spec fn has_small_emptied(transfers: [Transfer], full: [Transfer], smallest: Int
 }
 
 // Its units are part of what its giver sends, and of what its taker receives.
-proof fn one_can_be_emptied(positions: [Position], trips: Trips, at: Int) {
+proof fn one_can_be_struck_out(positions: [Position], trips: Trips, at: Int) {
   require trips.balance(positions), 0 <= at < trips.transfers.size, trips.transfers[at].units > 0
 
   spec transfer = trips.transfers[at]
@@ -52,28 +52,26 @@ proof fn still_balances(positions: [Position], before: Trips, at: Int, after: Tr
   claim after.balance(positions) and after.units_in_all() == before.units_in_all()
 }
 
-proof fn empties_can_go(
+proof fn struck_out_can_go(
   positions: [Position],
   full: Trips,
   smallest: Int,
-  emptied: Trips,
+  marked: Trips,
   kept: Trips,
 ) {
-  require full.start_from(positions),
-    emptied.balance(positions),
-    emptied.account_for(full, positions)
-  require has_small_emptied(emptied.transfers, full.transfers, smallest)
-  require kept.transfers == emptied.transfers.filter(transfer => transfer.units > 0)
-  require kept.units == emptied.units, kept.units_left_out == emptied.units_left_out
+  require full.start_from(positions), marked.balance(positions), marked.account_for(full, positions)
+  require has_small_struck_out(marked.transfers, full.transfers, smallest)
+  require kept.transfers == marked.transfers.filter(transfer => transfer.units > 0)
+  require kept.units == marked.units, kept.units_left_out == marked.units_left_out
   claim kept.start_from(positions) and kept.are_part_of(full, positions, smallest)
 
-  prove kept.units_in_all() == emptied.units_in_all()
-  prove every i in 0..positions.size { sent(kept.transfers, i) == sent(emptied.transfers, i) }
+  prove kept.units_in_all() == marked.units_in_all()
+  prove every i in 0..positions.size { sent(kept.transfers, i) == sent(marked.transfers, i) }
   prove every i in 0..positions.size {
-    received(kept.transfers, i) == received(emptied.transfers, i)
+    received(kept.transfers, i) == received(marked.transfers, i)
   }
 
-  rest_are_in_order(emptied.transfers)
+  rest_are_in_order(marked.transfers)
   prove kept.account_for(full, positions)
 }
 

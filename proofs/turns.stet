@@ -1,14 +1,14 @@
 part of trips
 
-// Whether the transfer has been emptied if, and only if, no limit needed it in its turn.
+// Whether the transfer has been struck out if, and only if, no limit needed it in its turn.
 spec fn has_had_turn(
   holdings: [AdjustedHolding],
   full: [Transfer],
-  emptied: [Transfer],
+  marked: [Transfer],
   at: Int,
 ) -> Bool {
-  0 <= at < full.size == emptied.size
-    and (emptied[at].units > 0) == is_needed_in_turn(holdings, full, emptied, full[at])
+  0 <= at < full.size == marked.size
+    and (marked[at].units > 0) == is_needed_in_turn(holdings, full, marked, full[at])
 }
 
 proof fn order_is_strict(transfers: [Transfer]) {
@@ -21,11 +21,11 @@ proof fn order_is_strict(transfers: [Transfer]) {
   if transfers.size > 0 { order_is_strict(transfers[..transfers.size - 1]) }
 }
 
-// No two transfers are alike, so one that's been emptied is no longer in the list.
-proof fn emptied_are_gone(full: [Transfer], smallest: Int, emptied: [Transfer]) {
+// No two transfers are alike, so one that's been struck out is no longer in the list.
+proof fn struck_out_are_gone(full: [Transfer], smallest: Int, marked: [Transfer]) {
   require are_in_order(full), every transfer in full { transfer.units > 0 }
-  require has_small_emptied(emptied, full, smallest)
-  claim every at, transfer in full { emptied.has(transfer) == (emptied[at].units > 0) }
+  require has_small_struck_out(marked, full, smallest)
+  claim every at, transfer in full { marked.has(transfer) == (marked[at].units > 0) }
 }
 
 proof fn only_earlier_turns_matter(
@@ -54,7 +54,7 @@ proof fn units_are_current(
   spec holdings = as_adjusted(positions)
 
   require are_in_order(full), every transfer in full { transfer.units > 0 }
-  require trips.balance(positions), has_small_emptied(trips.transfers, full, smallest)
+  require trips.balance(positions), has_small_struck_out(trips.transfers, full, smallest)
   require 0 <= at < full.size, trips.transfers[at].units > 0
   require every i, other in full {
     if trips.transfers[i].units == 0 { goes_before(holdings, other, full[at]) }
@@ -65,7 +65,7 @@ proof fn units_are_current(
 
   transfer = full[at]
   so_far = full.filter(it => trips.transfers.has(it) or not goes_before(holdings, it, transfer))
-  emptied_are_gone(full, smallest, trips.transfers)
+  struck_out_are_gone(full, smallest, trips.transfers)
   same_rest(
     full,
     trips.transfers,
@@ -73,21 +73,21 @@ proof fn units_are_current(
   )
   prove received(so_far, transfer.to) == received(trips.transfers, transfer.to)
   prove sent(so_far, transfer.from) == sent(trips.transfers, transfer.from)
-  one_can_be_emptied(positions, trips, at)
+  one_can_be_struck_out(positions, trips, at)
   unfold is_needed_in_turn(holdings, full, trips.transfers, transfer)
 }
 
-proof fn same_rest(full: [Transfer], emptied: [Transfer], stays: fn(Transfer) -> Bool) {
-  require full.size == emptied.size
-  require every at, transfer in emptied {
+proof fn same_rest(full: [Transfer], marked: [Transfer], stays: fn(Transfer) -> Bool) {
+  require full.size == marked.size
+  require every at, transfer in marked {
     if stays(full[at]) { transfer == full[at] and transfer.units > 0 } else { transfer.units == 0 }
   }
 
   decreases full.size
-  claim full.filter(stays) == emptied.filter(transfer => transfer.units > 0)
+  claim full.filter(stays) == marked.filter(transfer => transfer.units > 0)
 
   if full.size > 0 {
-    same_rest(full[..full.size - 1], emptied[..full.size - 1], stays)
+    same_rest(full[..full.size - 1], marked[..full.size - 1], stays)
   }
 }
 
@@ -102,7 +102,7 @@ proof fn turn_is_taken(
   spec holdings = as_adjusted(positions)
 
   require are_in_order(full), every transfer in full { transfer.units > 0 }
-  require before.balance(positions), has_small_emptied(before.transfers, full, smallest)
+  require before.balance(positions), has_small_struck_out(before.transfers, full, smallest)
   require 0 <= at < full.size, before.transfers[at].units > 0, full[at].units < smallest
   require every i, other in full {
     if before.transfers[i].units == 0 { goes_before(holdings, other, full[at]) }
@@ -123,7 +123,7 @@ proof fn turn_is_taken(
   }
 
   units_are_current(positions, full, smallest, before, at)
-  emptied_are_gone(full, smallest, before.transfers)
+  struck_out_are_gone(full, smallest, before.transfers)
   prove every earlier in full {
     if goes_before(holdings, earlier, full[at]) {
       is_needed_in_turn(holdings, full, before.transfers, earlier)
@@ -138,29 +138,26 @@ proof fn turns_survive(
   holdings: [AdjustedHolding],
   full: [Transfer],
   smallest: Int,
-  emptied: [Transfer],
+  marked: [Transfer],
 ) {
-  require has_small_emptied(emptied, full, smallest), every transfer in full { transfer.units > 0 }
+  require has_small_struck_out(marked, full, smallest),
+    every transfer in full { transfer.units > 0 }
   require every at, transfer in full {
-    if transfer.units < smallest { has_had_turn(holdings, full, emptied, at) }
+    if transfer.units < smallest { has_had_turn(holdings, full, marked, at) }
   }
 
-  spec kept = emptied.filter(transfer => transfer.units > 0)
+  spec kept = marked.filter(transfer => transfer.units > 0)
 
   claim are_kept_by_turns(holdings, full, smallest, kept)
 
   prove every transfer in full {
     is_needed_in_turn(holdings, full, kept, transfer)
-      == is_needed_in_turn(holdings, full, emptied, transfer)
+      == is_needed_in_turn(holdings, full, marked, transfer)
   } by {
-    only_earlier_turns_matter(holdings, full, kept, emptied, transfer)
+    only_earlier_turns_matter(holdings, full, kept, marked, transfer)
   }
 
-  same_rest(
-    full,
-    emptied,
-    it => it.units >= smallest or is_needed_in_turn(holdings, full, kept, it),
-  )
+  same_rest(full, marked, it => it.units >= smallest or is_needed_in_turn(holdings, full, kept, it))
 }
 
 proof fn none_is_small(holdings: [AdjustedHolding], full: [Transfer], smallest: Int) {
