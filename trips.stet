@@ -24,10 +24,12 @@ pub data Trips {
 }
 
 pub fn leave_out_small(positions: [Position], take full: Trips, smallest: Units) -> Trips {
-  proved require full.start_from(positions)
-  claim result.start_from(positions) and result.are_part_of(full, positions, smallest)
+  proved require full.lead_from(positions) and are_nonzero_and_in_order(full.transfers)
+  claim result.lead_from(positions) and are_nonzero_and_in_order(result.transfers)
+  claim result.lack_only_small(full, smallest) and result.count_what_is_left_out(full)
+  claim meet_limits_as(positions, result.units, full.units)
   claim if smallest <= 1 { result.units_left_out == full.units_left_out }
-  claim result.are_all_needed(positions, smallest)
+  claim result.need_each_small(positions, smallest)
   claim are_kept_by_turns(as_adjusted(positions), full.transfers, smallest, result.transfers)
 
   proof none_is_small(as_adjusted(positions), full.transfers, smallest)
@@ -48,9 +50,8 @@ pub fn leave_out_small(positions: [Position], take full: Trips, smallest: Units)
 fn strike_out_needless(positions: [Position], full: Trips, smallest: Units) -> Trips {
   spec holdings = as_adjusted(positions)
 
-  proved require full.start_from(positions)
-  claim result.balance(positions) and result.account_for(full, positions)
-  claim has_small_struck_out(result.transfers, full.transfers, smallest)
+  proved require full.lead_from(positions) and are_nonzero_and_in_order(full.transfers)
+  claim result.are_marked_from(full, positions, smallest)
   claim every transfer in result.transfers {
     if 0 < transfer.units < smallest { is_needed(positions, result.units, transfer) }
   }
@@ -59,41 +60,37 @@ fn strike_out_needless(positions: [Position], full: Trips, smallest: Units) -> T
     if transfer.units < smallest { has_had_turn(holdings, full.transfers, result.transfers, at) }
   }
 
-  proof givers_never_take(positions, full)
   turns = small_in_turn(positions, full.transfers, smallest)
   var kept = full
   for turn, at in turns {
-    invariant kept.balance(positions) and kept.account_for(full, positions)
-    invariant has_small_struck_out(kept.transfers, full.transfers, smallest)
-    invariant every i in turn..turns.size { kept.transfers[turns[i]].units > 0 }
-    invariant every i in 0..turn {
-      kept.transfers[turns[i]].units == 0
-        or is_needed(positions, kept.units, full.transfers[turns[i]])
-    }
+    invariant kept.are_marked_from(full, positions, smallest)
+    invariant are_settled_up_to(turn, turns, positions, full.transfers, kept)
 
-    invariant every i in 0..turn {
-      has_had_turn(holdings, full.transfers, kept.transfers, turns[i])
-    }
-
-    transfer = full.transfers[at]
     spec before = kept
-    prove every i, other in full.transfers {
-      if kept.transfers[i].units == 0 { goes_before(holdings, other, transfer) }
-    }
-
-    if not is_needed(positions, kept.units, transfer) {
+    if not is_needed(positions, kept.units, full.transfers[at]) {
       proof one_can_be_struck_out(positions, kept, at)
-      kept.transfers[at].units = 0
-      kept.units[transfer.from] += transfer.units
-      kept.units[transfer.to] -= transfer.units
-      kept.units_left_out += transfer.units
-      proof still_balances(positions, before, at, kept)
+      kept.strike_out(at)
+      proof still_marked(positions, full, smallest, before, at, kept)
     }
 
-    proof turn_is_taken(positions, full.transfers, smallest, before, at, kept.transfers)
+    proof one_more_is_settled(positions, full.transfers, smallest, turns, turn, before, kept)
   }
 
   kept
+}
+
+// Whether, without the transfer, its taker would end with too little or its giver with too much.
+fn is_needed(positions: [Position], units: [Units], transfer: Transfer) -> Bool {
+  transfer.units > units[transfer.to] - positions[transfer.to].limits.reserve
+    or transfer.units > positions[transfer.from].limits.capacity - units[transfer.from]
+}
+
+fn Trips.strike_out(edit self, at: Size) {
+  Transfer { from, to, units } = @transfers[at]
+  @transfers[at].units = 0
+  @units[from] += units
+  @units[to] -= units
+  @units_left_out += units
 }
 
 // The place of the transfer at index `at` in the order. Turns are compared a field at a time.
@@ -107,17 +104,9 @@ fn group_for(taker: Position) -> Int {
 
 // Returns the indexes of the small transfers, in the order of their turns.
 fn small_in_turn(positions: [Position], transfers: [Transfer], smallest: Units) -> List<Size> {
-  spec holdings = as_adjusted(positions)
-
   proved require are_in_order(transfers)
   proved require every transfer in transfers { transfer.to < positions.size }
-  claim every at in result { at < transfers.size and transfers[at].units < smallest }
-  claim every at, transfer in transfers { transfer.units >= smallest or result.has(at) }
-  claim every j in 0..result.size {
-    every i in 0..j {
-      goes_before(holdings, transfers[result[i]], transfers[result[j]])
-    }
-  }
+  claim are_the_turns(as_adjusted(positions), transfers, smallest, result)
 
   var turns = List<Turn>()
   for at, transfer in transfers {
@@ -142,24 +131,19 @@ fn small_in_turn(positions: [Position], transfers: [Transfer], smallest: Units) 
   turns.map(turn => turn.at)
 }
 
-// Whether, without the transfer, its taker would end with too little or its giver with too much.
-fn is_needed(positions: [Position], units: [Units], transfer: Transfer) -> Bool {
-  transfer.units > units[transfer.to] - positions[transfer.to].limits.reserve
-    or transfer.units > positions[transfer.from].limits.capacity - units[transfer.from]
+// The claims above are written in terms of these definitions.
+
+pub spec fn are_nonzero_and_in_order(transfers: [Transfer]) -> Bool {
+  are_in_order(transfers) and every transfer in transfers { transfer.units > 0 }
 }
 
+// The units that are moved, and those that were left out.
 pub spec fn Trips.units_in_all(self) -> Int {
   @transfers.sum(transfer => transfer.units) + @units_left_out
 }
 
-pub spec fn Trips.start_from(self, positions: [Position]) -> Bool {
-  @balance(positions)
-    and are_in_order(@transfers)
-    and every transfer in @transfers { transfer.units > 0 }
-}
-
 // Whether the transfers lead from the positions to the units, and no holding sends and receives.
-pub spec fn Trips.balance(self, positions: [Position]) -> Bool {
+pub spec fn Trips.lead_from(self, positions: [Position]) -> Bool {
   @units.size == positions.size
     and @units_in_all() <= Int.max_value()
     and (every transfer in @transfers {
@@ -171,26 +155,24 @@ pub spec fn Trips.balance(self, positions: [Position]) -> Bool {
     }
 }
 
-// Whether these are the full trips, less some small ones that no limit needs.
-pub spec fn Trips.are_part_of(self, full: Trips, positions: [Position], smallest: Int) -> Bool {
-  @account_for(full, positions)
-    and (every transfer in @transfers { full.transfers.has(transfer) })
-    and (every transfer in full.transfers { transfer.units < smallest or @transfers.has(transfer) })
-}
-
-// Whether these do as much for the limits as the full trips, and count the units that they don't
-// move.
-pub spec fn Trips.account_for(self, full: Trips, positions: [Position]) -> Bool {
+// Whether the units that these don't move, and the full trips do, are counted as left out.
+pub spec fn Trips.count_what_is_left_out(self, full: Trips) -> Bool {
   @units.sum() == full.units.sum()
     and @units_in_all() == full.units_in_all()
     and @units_left_out >= full.units_left_out
-    and meet_limits_as(positions, @units, full.units)
     and if @units_left_out == full.units_left_out {
       @transfers == full.transfers and @units == full.units
     }
 }
 
-pub spec fn Trips.are_all_needed(self, positions: [Position], smallest: Int) -> Bool {
+// Whether these have every one of the full trips that's large enough, and no new one.
+pub spec fn Trips.lack_only_small(self, full: Trips, smallest: Int) -> Bool {
+  (every transfer in @transfers { full.transfers.has(transfer) })
+    and every transfer in full.transfers { transfer.units < smallest or @transfers.has(transfer) }
+}
+
+// Whether a limit needs each of the small ones that these still have.
+pub spec fn Trips.need_each_small(self, positions: [Position], smallest: Int) -> Bool {
   @units.size == positions.size and every transfer in @transfers {
     transfer.from < positions.size
       and transfer.to < positions.size

@@ -124,8 +124,8 @@ proof fn small_are_needed(
   midway: [Position],
   kept: Trips,
 ) {
-  require is_midway(holdings, amount, proposal, midway), kept.start_from(midway)
-  require kept.are_all_needed(midway, smallest)
+  require is_midway(holdings, amount, proposal, midway), kept.lead_from(midway)
+  require kept.need_each_small(midway, smallest)
   require proposal.transfers == kept.transfers
   require every i in 0..holdings.size { proposal.outcomes[i].units == kept.units[i] }
   claim proposal.needs_each_under(holdings, smallest)

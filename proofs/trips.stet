@@ -15,6 +15,14 @@ pub proof fn rules_survive(positions: [Position], units: [Units], full: [Units])
   }
 }
 
+// What holds from turn to turn, while the transfers that are struck out are still in the list.
+spec fn Trips.are_marked_from(self, full: Trips, positions: [Position], smallest: Int) -> Bool {
+  has_small_struck_out(@transfers, full.transfers, smallest)
+    and @lead_from(positions)
+    and @count_what_is_left_out(full)
+    and meet_limits_as(positions, @units, full.units)
+}
+
 // Whether these are the full transfers, with the units of some small ones set to 0.
 spec fn has_small_struck_out(transfers: [Transfer], full: [Transfer], smallest: Int) -> Bool {
   transfers.size == full.size and every at, transfer in transfers {
@@ -25,7 +33,7 @@ spec fn has_small_struck_out(transfers: [Transfer], full: [Transfer], smallest: 
 
 // Its units are part of what its giver sends, and of what its taker receives.
 proof fn one_can_be_struck_out(positions: [Position], trips: Trips, at: Int) {
-  require trips.balance(positions), 0 <= at < trips.transfers.size, trips.transfers[at].units > 0
+  require trips.lead_from(positions), 0 <= at < trips.transfers.size, trips.transfers[at].units > 0
 
   spec transfer = trips.transfers[at]
 
@@ -34,22 +42,43 @@ proof fn one_can_be_struck_out(positions: [Position], trips: Trips, at: Int) {
   claim trips.units_left_out + transfer.units <= Int.max_value()
 }
 
-proof fn still_balances(positions: [Position], before: Trips, at: Int, after: Trips) {
-  require before.balance(positions), 0 <= at < before.transfers.size, before.transfers[at].units > 0
+// Whether these are the trips from before, with the transfer at this index struck out.
+spec fn Trips.have_one_struck_out(self, before: Trips, at: Int) -> Bool {
+  transfer = before.transfers.get(at) else return false
+  @transfers == before.transfers.with_item_at(at, Transfer { ..transfer, units: 0 })
+    and @units_left_out == before.units_left_out + transfer.units
+    and @units.size == before.units.size
+    and @units.sum() == before.units.sum()
+    and every i, units in before.units {
+      @units[i]
+        == units
+          + (if i == transfer.from { transfer.units } else { 0 })
+          - (if i == transfer.to { transfer.units } else { 0 })
+    }
+}
 
-  spec transfer = before.transfers[at]
+proof fn still_marked(
+  positions: [Position],
+  full: Trips,
+  smallest: Int,
+  before: Trips,
+  at: Int,
+  after: Trips,
+) {
+  require before.are_marked_from(full, positions, smallest), after.have_one_struck_out(before, at)
+  require 0 < before.transfers[at].units < smallest,
+    not is_needed(positions, before.units, before.transfers[at])
+  claim after.are_marked_from(full, positions, smallest)
 
-  require after.transfers == before.transfers.with_item_at(at, Transfer { ..transfer, units: 0 })
-  require after.units_left_out == before.units_left_out + transfer.units
-  require after.units.size == before.units.size
-  require every i, units in before.units {
-    after.units[i]
-      == units
-        + (if i == transfer.from { transfer.units } else { 0 })
-        - (if i == transfer.to { transfer.units } else { 0 })
-  }
+  one_can_be_struck_out(positions, before, at)
+  still_leads_from(positions, before, at, after)
+}
 
-  claim after.balance(positions) and after.units_in_all() == before.units_in_all()
+proof fn still_leads_from(positions: [Position], before: Trips, at: Int, after: Trips) {
+  require before.lead_from(positions),
+    after.have_one_struck_out(before, at),
+    before.transfers[at].units > 0
+  claim after.lead_from(positions) and after.units_in_all() == before.units_in_all()
 }
 
 proof fn struck_out_can_go(
@@ -59,11 +88,12 @@ proof fn struck_out_can_go(
   marked: Trips,
   kept: Trips,
 ) {
-  require full.start_from(positions), marked.balance(positions), marked.account_for(full, positions)
-  require has_small_struck_out(marked.transfers, full.transfers, smallest)
+  require are_nonzero_and_in_order(full.transfers),
+    marked.are_marked_from(full, positions, smallest)
   require kept.transfers == marked.transfers.filter(transfer => transfer.units > 0)
   require kept.units == marked.units, kept.units_left_out == marked.units_left_out
-  claim kept.start_from(positions) and kept.are_part_of(full, positions, smallest)
+  claim kept.lead_from(positions) and are_nonzero_and_in_order(kept.transfers)
+  claim kept.lack_only_small(full, smallest) and kept.count_what_is_left_out(full)
 
   prove kept.units_in_all() == marked.units_in_all()
   prove every i in 0..positions.size { sent(kept.transfers, i) == sent(marked.transfers, i) }
@@ -72,7 +102,6 @@ proof fn struck_out_can_go(
   }
 
   rest_are_in_order(marked.transfers)
-  prove kept.account_for(full, positions)
 }
 
 proof fn rest_are_in_order(transfers: [Transfer]) {
@@ -90,7 +119,7 @@ proof fn rest_are_in_order(transfers: [Transfer]) {
 }
 
 proof fn givers_never_take(positions: [Position], trips: Trips) {
-  require trips.start_from(positions)
+  require trips.lead_from(positions), are_nonzero_and_in_order(trips.transfers)
   claim every transfer in trips.transfers {
     trips.units[transfer.from] < positions[transfer.from].units
       and trips.units[transfer.to] > positions[transfer.to].units
@@ -103,7 +132,7 @@ proof fn givers_never_take(positions: [Position], trips: Trips) {
 
 // Each transfer has a giver or a taker that's in no earlier one, and the first has both.
 pub proof fn fewer_than_changed(positions: [Position], trips: Trips) {
-  require trips.start_from(positions)
+  require trips.lead_from(positions), are_nonzero_and_in_order(trips.transfers)
   claim trips.transfers.is_empty()
     or trips.transfers.size
       < range_list(0, positions.size).count(i => trips.units[i] != positions[i].units)

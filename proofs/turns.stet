@@ -1,5 +1,19 @@
 part of trips
 
+// Whether these are the indexes of all the small transfers, in the order of their turns.
+spec fn are_the_turns(
+  holdings: [AdjustedHolding],
+  full: [Transfer],
+  smallest: Int,
+  turns: [Size],
+) -> Bool {
+  (every at in turns { at < full.size and full[at].units < smallest })
+    and (every at, transfer in full { transfer.units >= smallest or turns.has(at) })
+    and every j in 0..turns.size {
+      every i in 0..j { goes_before(holdings, full[turns[i]], full[turns[j]]) }
+    }
+}
+
 // Whether the transfer has been struck out if, and only if, no limit needed it in its turn.
 spec fn has_had_turn(
   holdings: [AdjustedHolding],
@@ -9,6 +23,39 @@ spec fn has_had_turn(
 ) -> Bool {
   0 <= at < full.size == marked.size
     and (marked[at].units > 0) == is_needed_in_turn(holdings, full, marked, full[at])
+}
+
+// Whether the first `count` turns have been taken by the rule, and the later ones not at all. A
+// transfer that stayed is still needed.
+spec fn are_settled_up_to(
+  count: Int,
+  turns: [Size],
+  positions: [Position],
+  full: [Transfer],
+  kept: Trips,
+) -> Bool {
+  kept.units.size == positions.size and kept.transfers.size == full.size and every i, at in turns {
+    at < full.size
+      and full[at].from < positions.size
+      and full[at].to < positions.size
+      and if i < count {
+        has_had_turn(as_adjusted(positions), full, kept.transfers, at)
+          and (kept.transfers[at].units == 0 or is_needed(positions, kept.units, full[at]))
+      } else {
+        kept.transfers[at].units > 0
+      }
+  }
+}
+
+spec fn only_earlier_are_struck_out(
+  holdings: [AdjustedHolding],
+  full: [Transfer],
+  marked: [Transfer],
+  at: Int,
+) -> Bool {
+  0 <= at < full.size == marked.size and every i, other in full {
+    if marked[i].units == 0 { goes_before(holdings, other, full[at]) }
+  }
 }
 
 proof fn order_is_strict(transfers: [Transfer]) {
@@ -23,7 +70,7 @@ proof fn order_is_strict(transfers: [Transfer]) {
 
 // No two transfers are alike, so one that's been struck out is no longer in the list.
 proof fn struck_out_are_gone(full: [Transfer], smallest: Int, marked: [Transfer]) {
-  require are_in_order(full), every transfer in full { transfer.units > 0 }
+  require are_nonzero_and_in_order(full)
   require has_small_struck_out(marked, full, smallest)
   claim every at, transfer in full { marked.has(transfer) == (marked[at].units > 0) }
 }
@@ -53,12 +100,10 @@ proof fn units_are_current(
 ) {
   spec holdings = as_adjusted(positions)
 
-  require are_in_order(full), every transfer in full { transfer.units > 0 }
-  require trips.balance(positions), has_small_struck_out(trips.transfers, full, smallest)
+  require are_nonzero_and_in_order(full)
+  require trips.lead_from(positions), has_small_struck_out(trips.transfers, full, smallest)
   require 0 <= at < full.size, trips.transfers[at].units > 0
-  require every i, other in full {
-    if trips.transfers[i].units == 0 { goes_before(holdings, other, full[at]) }
-  }
+  require only_earlier_are_struck_out(holdings, full, trips.transfers, at)
 
   claim is_needed(positions, trips.units, full[at])
     == is_needed_in_turn(holdings, full, trips.transfers, full[at])
@@ -101,13 +146,10 @@ proof fn turn_is_taken(
 ) {
   spec holdings = as_adjusted(positions)
 
-  require are_in_order(full), every transfer in full { transfer.units > 0 }
-  require before.balance(positions), has_small_struck_out(before.transfers, full, smallest)
+  require are_nonzero_and_in_order(full)
+  require before.lead_from(positions), has_small_struck_out(before.transfers, full, smallest)
   require 0 <= at < full.size, before.transfers[at].units > 0, full[at].units < smallest
-  require every i, other in full {
-    if before.transfers[i].units == 0 { goes_before(holdings, other, full[at]) }
-  }
-
+  require only_earlier_are_struck_out(holdings, full, before.transfers, at)
   require if is_needed(positions, before.units, full[at]) {
     after == before.transfers
   } else {
@@ -131,6 +173,55 @@ proof fn turn_is_taken(
     }
   } by {
     only_earlier_turns_matter(holdings, full, before.transfers, after, earlier)
+  }
+}
+
+// Striking out a transfer leaves its giver with more and its taker with less, and no holding is
+// both. So those that stayed before it are still needed.
+proof fn one_more_is_settled(
+  positions: [Position],
+  full: [Transfer],
+  smallest: Int,
+  turns: [Size],
+  turn: Int,
+  before: Trips,
+  after: Trips,
+) {
+  spec holdings = as_adjusted(positions)
+
+  require are_nonzero_and_in_order(full), are_the_turns(holdings, full, smallest, turns)
+  require before.lead_from(positions), has_small_struck_out(before.transfers, full, smallest)
+  require 0 <= turn < turns.size, are_settled_up_to(turn, turns, positions, full, before)
+  require if is_needed(positions, before.units, full[turns[turn]]) {
+    after == before
+  } else {
+    after.have_one_struck_out(before, turns[turn])
+  }
+
+  claim are_settled_up_to(turn + 1, turns, positions, full, after)
+
+  at = turns[turn]
+  prove only_earlier_are_struck_out(holdings, full, before.transfers, at)
+  turn_is_taken(positions, full, smallest, before, at, after.transfers)
+  prove every i in turn + 1..turns.size { after.transfers[turns[i]].units > 0 }
+  prove every i in 0..turn + 1 { has_had_turn(holdings, full, after.transfers, turns[i]) }
+  prove every i in 0..turn + 1 {
+    after.transfers[turns[i]].units == 0 or is_needed(positions, after.units, full[turns[i]])
+  } by {
+    ends_differ(positions, before, turns[i], at)
+  }
+}
+
+proof fn ends_differ(positions: [Position], trips: Trips, at: Int, other: Int) {
+  require trips.lead_from(positions),
+    0 <= at < trips.transfers.size,
+    0 <= other < trips.transfers.size
+  claim if trips.transfers[at].units > 0 and trips.transfers[other].units > 0 {
+    trips.transfers[at].from != trips.transfers[other].to
+      and trips.transfers[at].to != trips.transfers[other].from
+  } by {
+    one_can_be_struck_out(positions, trips, at)
+    one_can_be_struck_out(positions, trips, other)
   }
 }
 
