@@ -1,10 +1,11 @@
 // What the claims on `plan` mean. None of this runs. The headings are those of "What's proved" in
-// README.md, and a definition that's used under several is under the first.
+// README.md.
 
 part of steering
 
 // Failures
 
+// Whether the unlocked holdings can take or supply the amount, and the total fits in an Int.
 pub spec fn can_change(holdings: [Holding], amount: Int) -> Bool {
   holdings.sum(holding => holding.units) + max(amount, 0) <= Int.max_value()
     and -above_reserves(holdings) <= amount <= below_capacities(holdings)
@@ -54,24 +55,26 @@ pub spec fn rate_for(holdings: [Holding], total: Int) -> Rate {
   }
 }
 
-// The slivers by which these units are over the holding's target.
-pub spec fn excess(rate: Rate, holding: Holding, units: Int) -> Int {
-  units * rate.weight - exact_target(holding, rate)
-}
-
-// Whether nothing is locked, and the targets add up to the total.
-pub spec fn is_unhindered(holdings: [Holding], total: Int, rate: Rate) -> Bool {
-  holdings.all(holding => not holding.is_locked) and rates.adds_up(holdings, total, rate)
-}
-
-pub spec fn is_at_capacity(holding: Holding, units: Int) -> Bool {
-  holding.capacity is some(capacity) and units >= capacity
+// Whether neither step takes a holding past one of its limits, or further past it.
+pub spec fn Plan.keeps_to_limits(self, holdings: [Holding]) -> Bool {
+  holdings.size == @outcomes.size == @adjustments.size and every i, holding in holdings {
+    adjusted = holding.units + @adjustments[i]
+    respects_limits(holding, holding.units, adjusted)
+      and respects_limits(holding, adjusted, @outcomes[i].units)
+  }
 }
 
 // Whether a step that lowers the holding leaves its reserve, and one that raises it fits.
 pub spec fn respects_limits(holding: Holding, before: Int, after: Int) -> Bool {
   (after >= before or after >= holding.reserve)
     and (after <= before or not (holding.capacity is some(most) and after > most))
+}
+
+// Whether no other plan would leave fewer units outside the limits.
+pub spec fn Plan.is_nearest_to_limits(self, holdings: [Holding], amount: Int) -> Bool {
+  every other: List<Units> {
+    if is_reachable(holdings, amount, other) { @cost().0 <= @cost_of(holdings, other).0 }
+  }
 }
 
 // Whether some adjustments and transfers could leave the holdings with these units.
@@ -118,7 +121,42 @@ pub spec fn Plan.cost_between(self, before: [Units], after: [Units]) -> (Int, In
   )
 }
 
+// Units and locks
+
+// Whether an addition takes from no holding, and a withdrawal adds to none.
+pub spec fn Plan.adjusts_one_way(self, amount: Int) -> Bool {
+  every change in @adjustments {
+    if amount > 0 { change >= 0 } else { change <= 0 }
+  }
+}
+
+// Whether the transfers take each holding from its adjusted units to its outcome, by only sending
+// or only receiving. So they can't overdraw it, in whatever order they're made.
+pub spec fn Plan.leads_to_outcomes(self, holdings: [Holding]) -> Bool {
+  holdings.size == @outcomes.size == @adjustments.size and every i, holding in holdings {
+    change = @outcomes[i].units - (holding.units + @adjustments[i])
+    sent(@transfers, i) == max(-change, 0) and received(@transfers, i) == max(change, 0)
+  }
+}
+
+// Whether no adjustment takes a holding below 0.
+pub spec fn Plan.overdraws_none(self, holdings: [Holding]) -> Bool {
+  holdings.size == @adjustments.size
+    and every i, holding in holdings { holding.units + @adjustments[i] >= 0 }
+}
+
+pub spec fn Plan.respects_locks(self, holdings: [Holding]) -> Bool {
+  holdings.size == @outcomes.size == @adjustments.size and every i, holding in holdings {
+    if holding.is_locked { @adjustments[i] == 0 and @outcomes[i].units == holding.units }
+  }
+}
+
 // Who is served first
+
+// The slivers by which these units are over the holding's target.
+pub spec fn excess(rate: Rate, holding: Holding, units: Int) -> Int {
+  units * rate.weight - exact_target(holding, rate)
+}
 
 // Whether the adjustments are those that you'd get by serving one unit at a time, in order of
 // stage and then distance from target. In a tie, one that's outside its band is first, and then the
@@ -151,6 +189,8 @@ pub spec fn Plan.serves_furthest_first(self, holdings: [Holding], rate: Rate) ->
   }
 }
 
+// Whether no holding is left under its target while one that's better off is filled, or left over
+// its target while one that's worse off is drained, except to meet a limit.
 pub spec fn Plan.neglects_none(self, holdings: [Holding], rate: Rate) -> Bool {
   holdings.size == @adjustments.size and every i, served in holdings {
     every j, other in holdings {
@@ -169,6 +209,11 @@ pub spec fn Plan.neglects_none(self, holdings: [Holding], rate: Rate) -> Bool {
   }
 }
 
+// Whether nothing is locked, and the targets add up to the total.
+pub spec fn is_unhindered(holdings: [Holding], total: Int, rate: Rate) -> Bool {
+  holdings.all(holding => not holding.is_locked) and rates.adds_up(holdings, total, rate)
+}
+
 // Whether a holding was still under its target before the last unit that it got, or still over it
 // before the last unit that it gave.
 pub spec fn Plan.stops_at_targets(self, holdings: [Holding], rate: Rate) -> Bool {
@@ -180,6 +225,16 @@ pub spec fn Plan.stops_at_targets(self, holdings: [Holding], rate: Rate) -> Bool
 }
 
 // Transfers
+
+// Whether there are no transfers, and none was left out, if the adjustments are enough.
+pub spec fn Plan.transfers_only_if_needed(self, holdings: [Holding]) -> Bool {
+  holdings.size == @outcomes.size == @adjustments.size
+    and if (every i, holding in holdings {
+      @outcomes[i].band.has(holding.units + @adjustments[i])
+    }) {
+      @transfers.is_empty() and @leaves_nothing_out()
+    }
+}
 
 // If the transfers take a holding further under its band, then they give to no other beyond its
 // reserve. If they take it further over, then they only take what's over another's capacity.
@@ -197,10 +252,41 @@ pub spec fn Plan.strays_only_for_limits(self, holdings: [Holding]) -> Bool {
   }
 }
 
+pub spec fn is_at_capacity(holding: Holding, units: Int) -> Bool {
+  holding.capacity is some(capacity) and units >= capacity
+}
+
+// Whether there are no transfers, or else fewer than the holdings that they change.
+pub spec fn Plan.has_fewer_transfers_than_changes(self, holdings: [Holding]) -> Bool {
+  if not (holdings.size == @outcomes.size == @adjustments.size) { return false }
+  changed = range_list(0, holdings.size)
+    .count(i => @outcomes[i].units != holdings[i].units + @adjustments[i])
+  @transfers.is_empty() or @transfers.size < changed
+}
+
 // When no transfer is left out
 
 // Whether no transfer was left out.
 pub spec fn Plan.leaves_nothing_out(self) -> Bool { @units_left_out == 0 }
+
+// Whether no other transfers, after the same adjustments, would cost less.
+pub spec fn Plan.has_best_transfers(self, holdings: [Holding], amount: Int) -> Bool {
+  every other: List<Units> {
+    if is_reachable(holdings, amount, other) { @cost() <= @cost_of(holdings, other) }
+  }
+}
+
+// Whether no other adjustments that keep to the order would cost less, however they settled its
+// ties.
+pub spec fn Plan.settles_ties_best(self, holdings: [Holding], amount: Int, rate: Rate) -> Bool {
+  every rival: List<Units> {
+    every other: List<Units> {
+      if @could_adjust_to(holdings, amount, rate, rival) and is_reachable(holdings, amount, other) {
+        @cost() <= @cost_between(rival, other)
+      }
+    }
+  }
+}
 
 // Whether the amount alone could lead to the rival's units, and keep to the order as well as the
 // plan does. Wherever the rival has a unit in holding j that the plan's adjustments have in i, j is
@@ -226,6 +312,18 @@ pub spec fn Plan.could_adjust_to(
     }
 }
 
+// Whether no plan that added more to the holdings with no weight, and less to the others, would
+// cost less.
+pub spec fn Plan.gains_nothing_by_refilling(self, holdings: [Holding], amount: Int) -> Bool {
+  every rival: List<Units> {
+    every other: List<Units> {
+      if @could_refill_to(holdings, amount, rival) and is_reachable(holdings, amount, other) {
+        @cost() <= @cost_between(rival, other)
+      }
+    }
+  }
+}
+
 // Whether an addition alone could lead to the rival's units, by giving some of what the plan adds
 // to holdings with no weight instead.
 pub spec fn Plan.could_refill_to(self, holdings: [Holding], amount: Int, rival: [Units]) -> Bool {
@@ -235,6 +333,16 @@ pub spec fn Plan.could_refill_to(self, holdings: [Holding], amount: Int, rival: 
       rival[i] >= holding.units
         and (holding.weight == 0 or rival[i] <= holding.units + @adjustments[i])
     }
+}
+
+// Whether, of all the transfers that cost as little, these give to the most underweight and take
+// from the most overweight, except that they give to a holding with no weight last.
+pub spec fn Plan.has_fairest_transfers(self, holdings: [Holding], amount: Int, rate: Rate) -> Bool {
+  every other: List<Units> {
+    if is_reachable(holdings, amount, other) and @cost() == @cost_of(holdings, other) {
+      @is_fairer_than(holdings, rate, other)
+    }
+  }
 }
 
 // Wherever the other units have one in holding j that the plan has in i, it's i that's the more
@@ -288,6 +396,7 @@ pub spec fn Plan.comes_from_full_plan(
     and @keeps_small_for_limits(holdings, full, smallest)
 }
 
+// Whether it's the full plan, less the small transfers that no limit needs in their turns.
 pub spec fn Plan.is_part_of(self, full: Plan, holdings: [Holding], smallest: Int) -> Bool {
   @adjustments == full.adjustments
     and @leaves_out_of(full.transfers, smallest)
@@ -359,8 +468,8 @@ pub spec fn Plan.spares_weightless(self, holdings: [Holding]) -> Bool {
   }
 }
 
-// Whether they only take one with no tolerance past its reserve if they leave those others at
-// their capacities.
+// Whether each step only takes a holding with no weight and no tolerance past its reserve if it
+// leaves every unlocked one with a weight at its capacity, or above.
 pub spec fn Plan.spares_weightless_with_no_tolerance(self, holdings: [Holding]) -> Bool {
   holdings.size == @outcomes.size == @adjustments.size and every i, weightless in holdings {
     every j, other in holdings {
@@ -377,6 +486,23 @@ pub spec fn Plan.spares_weightless_with_no_tolerance(self, holdings: [Holding]) 
 }
 
 // The report
+
+// Whether `is_within_bands` gives the verdict that the tolerances and limits call for.
+pub spec fn Plan.judges_bands_truly(self, holdings: [Holding], total: Int, rate: Rate) -> Bool {
+  holdings.size == @outcomes.size
+    and @is_within_bands()
+      == every i, holding in holdings { is_tolerated(holding, total, rate, @outcomes[i].units) }
+}
+
+// Whether each outcome has its holding's limits, and `is_within_limits` says if they're all met.
+pub spec fn Plan.judges_limits_truly(self, holdings: [Holding]) -> Bool {
+  holdings.size == @outcomes.size
+    and (every i, outcome in @outcomes {
+      outcome.reserve == holdings[i].reserve and outcome.capacity == holdings[i].capacity
+    })
+    and @is_within_limits()
+      == every i, holding in holdings { holding.limits().has(@outcomes[i].units) }
+}
 
 // Whether each outcome's band and drift are those that the targets, tolerances and limits give.
 pub spec fn Plan.reports_truly(self, holdings: [Holding], total: Int, rate: Rate) -> Bool {

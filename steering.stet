@@ -8,7 +8,7 @@ part comparisons, definitions, proofs/steering, proofs/ties
 import ./adjustments { drain_stage, fill_stage }
 import ./leveling
 import ./positions { Position, exact_target, is_tolerated }
-import ./rates { has_targets }
+import ./rates { has_no_limits, has_targets }
 import ./rebalancing
 import ./targets
 import ./transfers { received, sent }
@@ -90,186 +90,83 @@ Problem is Shown {
 
 // Plans how to add the amount to the holdings, or to withdraw it if it's negative. Transfers of
 // fewer units than `smallest_transfer` are left out, unless a limit needs them.
+//
+// The claims follow "What's proved" in README.md, and definitions.stet says what each one means.
+// The steps come after them.
 pub fn plan(holdings: [Holding], amount: Int, smallest_transfer: Units = 0) -> Plan fails Problem {
   spec new_total = holdings.sum(holding => holding.units) + amount
   spec rate = rate_for(holdings, new_total)
 
-  claim never panics
-  claim terminates
+  // Failures
   claim succeeds == (has_targets(holdings) and can_change(holdings, amount))
   claim if fails problem { is_first_problem(holdings, amount, problem) }
-  claim if succeeds {
-    result.adjustments.size == holdings.size and result.outcomes.size == holdings.size
-  }
+  claim never panics
+  claim terminates
 
-  // The targets that the other claims measure from add up to the total, if the limits let them.
+  // Targets and limits
   claim if succeeds { rates.is_common_rate(holdings, new_total, rate) }
-  claim if succeeds and rates.has_no_limits(holdings) {
-    rates.is_by_weight(holdings, new_total, rate)
-  }
+  claim if succeeds and has_no_limits(holdings) { rates.is_by_weight(holdings, new_total, rate) }
+  claim if succeeds { result.keeps_to_limits(holdings) }
+  claim if succeeds { result.is_nearest_to_limits(holdings, amount) }
 
-  claim if succeeds { result.adjustments.sum() == amount }
+  // Units and locks
   claim if succeeds {
-    every change in result.adjustments {
-      if amount > 0 { change >= 0 } else { change <= 0 }
-    }
+    result.adjustments.size == holdings.size == result.outcomes.size
   }
 
   claim if succeeds {
-    every i, holding in holdings {
-      holding.units + result.adjustments[i] >= 0
-        and if holding.is_locked { result.adjustments[i] == 0 }
-    }
+    result.adjustments.sum() == amount and result.adjusts_one_way(amount)
   }
 
-  // The transfers lead from there to the outcomes, and never overdraw a holding or touch a lock.
-  claim if succeeds {
-    result.outcomes.sum(outcome => outcome.units) == holdings.sum(holding => holding.units) + amount
-  }
-
+  claim if succeeds { result.outcomes.sum(outcome => outcome.units) == new_total }
   claim if succeeds {
     every transfer in result.transfers {
       transfer.units > 0 and transfer.from < holdings.size and transfer.to < holdings.size
     }
   }
 
+  claim if succeeds { result.leads_to_outcomes(holdings) }
   claim if succeeds {
-    every i, holding in holdings {
-      change = result.outcomes[i].units - (holding.units + result.adjustments[i])
-      sent(result.transfers, i) == max(-change, 0)
-        and received(result.transfers, i) == max(change, 0)
-        and if holding.is_locked { change == 0 }
-    }
+    result.overdraws_none(holdings) and result.respects_locks(holdings)
   }
 
-  claim if succeeds
-      and (every i, holding in holdings {
-        result.outcomes[i].band.has(holding.units + result.adjustments[i])
-      }) {
-    result.transfers.is_empty() and result.leaves_nothing_out()
-  }
-
-  claim if succeeds and not result.transfers.is_empty() {
-    result.transfers.size < range_list(0, holdings.size)
-      .count(i => result.outcomes[i].units != holdings[i].units + result.adjustments[i])
-  }
-
-  claim if succeeds { transfers.are_in_order(result.transfers) }
-
-  // The plan is worked out with no smallest transfer, and a small one only stays for a limit.
-  claim if succeeds {
-    result.comes_from_full_plan(holdings, amount, smallest_transfer)
-  }
-
-  claim if succeeds { result.needs_each_under(holdings, smallest_transfer) }
-  claim if succeeds and smallest_transfer <= 1 { result.leaves_nothing_out() }
-
-  // Whatever is left out, no other plan ends nearer to the limits.
-  claim if succeeds {
-    every other: List<Units> {
-      if is_reachable(holdings, amount, other) {
-        result.cost().0 <= result.cost_of(holdings, other).0
-      }
-    }
-  }
-
-  // If nothing is, none that ends as near is nearer to the bands, and no transfers that do as well
-  // on both move fewer units.
-  claim if succeeds and result.leaves_nothing_out() {
-    every other: List<Units> {
-      if is_reachable(holdings, amount, other) { result.cost() <= result.cost_of(holdings, other) }
-    }
-  }
-
-  // Of all those that do as well, these give to the most underweight and take from the most
-  // overweight, except that they give to a holding with no weight last.
-  claim if succeeds and result.leaves_nothing_out() {
-    every other: List<Units> {
-      if is_reachable(holdings, amount, other)
-          and result.cost() == result.cost_of(holdings, other) {
-        result.is_fairer_than(holdings, rate, other)
-      }
-    }
-  }
-
-  // No other adjustments that keep to the order would cost less, however they settled its ties.
-  claim if succeeds and result.leaves_nothing_out() {
-    every rival: List<Units> {
-      every other: List<Units> {
-        if result.could_adjust_to(holdings, amount, rate, rival)
-            and is_reachable(holdings, amount, other) {
-          result.cost() <= result.cost_between(rival, other)
-        }
-      }
-    }
-  }
-
-  // Neither step takes a holding past one of its limits, or further past it.
-  claim if succeeds {
-    every i, holding in holdings {
-      adjusted_units = holding.units + result.adjustments[i]
-      respects_limits(holding, holding.units, adjusted_units)
-        and respects_limits(holding, adjusted_units, result.outcomes[i].units)
-    }
-  }
-
-  // A holding is only taken out of its band, or further outside it, to meet another's limit.
-  claim if succeeds { result.strays_only_for_limits(holdings) }
-
-  // The verdict is the one that the tolerances and limits give. Only a lock can make it false, or
-  // limits that keep the targets from adding up, or a transfer that was left out.
-  claim if succeeds {
-    result.is_within_bands() == every i, holding in holdings {
-      is_tolerated(holding, new_total, rate, result.outcomes[i].units)
-    }
-  }
-
-  claim if succeeds and result.leaves_nothing_out() and is_unhindered(holdings, new_total, rate) {
-    result.is_within_bands()
-  }
-
-  claim if succeeds {
-    every i, outcome in result.outcomes {
-      outcome.reserve == holdings[i].reserve and outcome.capacity == holdings[i].capacity
-    }
-  }
-
-  claim if succeeds {
-    result.is_within_limits()
-      == every i, holding in holdings { holding.limits().has(result.outcomes[i].units) }
-  }
-
-  claim if succeeds { result.reports_truly(holdings, new_total, rate) }
+  // Who is served first
   claim if succeeds { result.serves_furthest_first(holdings, rate) }
-
-  // Whatever the bands are, no holding is left under its target while one that's better off is
-  // filled, or left over its target while one that's worse off is drained, except to meet a limit.
   claim if succeeds { result.neglects_none(holdings, rate) }
-
-  // Only a lock, or targets that don't add up, can make an adjustment take a holding a whole unit
-  // past its target.
   claim if succeeds and is_unhindered(holdings, new_total, rate) {
     result.stops_at_targets(holdings, rate)
   }
 
-  // A holding with no weight gets nothing beyond its reserve in a step that leaves room in
-  // another's band, unless a transfer was left out.
-  claim if succeeds { result.spares_weightless(holdings) }
+  // Transfers
+  claim if succeeds { result.transfers_only_if_needed(holdings) }
+  claim if succeeds { result.strays_only_for_limits(holdings) }
+  claim if succeeds { result.has_fewer_transfers_than_changes(holdings) }
+  claim if succeeds { transfers.are_in_order(result.transfers) }
 
-  // Sparing it is free. No plan that added less to the others, and more to it, would cost less.
+  // When no transfer is left out
   claim if succeeds and result.leaves_nothing_out() {
-    every rival: List<Units> {
-      every other: List<Units> {
-        if result.could_refill_to(holdings, amount, rival)
-            and is_reachable(holdings, amount, other) {
-          result.cost() <= result.cost_between(rival, other)
-        }
-      }
-    }
+    (if is_unhindered(holdings, new_total, rate) { result.is_within_bands() })
+      and result.has_best_transfers(holdings, amount)
+      and result.settles_ties_best(holdings, amount, rate)
+      and result.gains_nothing_by_refilling(holdings, amount)
+      and result.has_fairest_transfers(holdings, amount, rate)
   }
 
-  // With no tolerance, it gets nothing beyond its reserve while another could take it.
+  // The smallest transfer
+  claim if succeeds and smallest_transfer <= 1 { result.leaves_nothing_out() }
+  claim if succeeds { result.needs_each_under(holdings, smallest_transfer) }
+  claim if succeeds {
+    result.comes_from_full_plan(holdings, amount, smallest_transfer)
+  }
+
+  // Holdings with no weight
+  claim if succeeds { result.spares_weightless(holdings) }
   claim if succeeds { result.spares_weightless_with_no_tolerance(holdings) }
+
+  // The report
+  claim if succeeds { result.judges_bands_truly(holdings, new_total, rate) }
+  claim if succeeds { result.judges_limits_truly(holdings) }
+  claim if succeeds { result.reports_truly(holdings, new_total, rate) }
 
   if holdings.find_where(holding => holding.limits().are_crossed()) is some(index) {
     fail :reserve_above_capacity(index)
