@@ -54,6 +54,10 @@ pub fn locate(holdings: [Holding], total: Units, rate: Rate) -> List<Position> {
 
   claim result.size == holdings.size
   claim result.sum(position => position.units) == holdings.sum(holding => holding.units)
+  claim result.sum(position => position.emptiest())
+    == holdings.sum(holding => holding.units - holding.available())
+  claim result.sum(position => position.fullest())
+    == holdings.sum(holding => holding.units + holding.room())
   claim every i, holding in holdings {
     result[i].units == holding.units
       and result[i].limits == holding.limits()
@@ -83,6 +87,7 @@ pub fn locate(holdings: [Holding], total: Units, rate: Rate) -> List<Position> {
 pub fn with_units(positions: [Position], units: [Units]) -> List<Position> {
   require units.size == positions.size
   claim result.size == positions.size and result.sum(position => position.units) == units.sum()
+  claim result.map(position => position.units) == units
   claim every i, position in positions { result[i] == Position { ..position, units: units[i] } }
 
   List.filled_by(positions.size, i => Position { ..positions[i], units: units[i] })

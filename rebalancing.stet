@@ -31,23 +31,18 @@ pub fn rebalance(positions: [Position], total: Units) -> List<Units> {
     every i, position in positions { position.band.has(result[i]) }
   }
 
-  claim every other: List<Units> {
-    if is_arrangement(positions, other) { is_as_good(positions, result, other) }
-  }
-
-  claim every other: List<Units> {
-    if is_arrangement(positions, other) and is_as_good(positions, other, result) {
-      is_fairer(positions, result, other)
-    }
-  }
-
+  claim is_best(positions, result)
+  claim is_fairest(positions, result)
   claim refills_last(positions, result)
   claim beats_rivals(positions, result)
 
   supply = supply_of(positions, total)
   after = share_out_sparing(positions, positions.map(position => slot_for(position, supply)), total)
   prove every other: List<Units> {
-    if is_arrangement(positions, other) { is_as_good(positions, after, other) }
+    if is_arrangement(positions, other) {
+      is_as_good(positions, after, other)
+        and if is_as_good(positions, other, after) { is_fairer(positions, after, other) }
+    }
   } by {
     slots_are_best(positions, supply, after, other)
   }
@@ -130,6 +125,12 @@ pub spec fn is_arrangement(positions: [Position], units: [Units]) -> Bool {
     }
 }
 
+pub spec fn is_best(positions: [Position], units: [Units]) -> Bool {
+  every other: List<Units> {
+    if is_arrangement(positions, other) { is_as_good(positions, units, other) }
+  }
+}
+
 // The other arrangement is no nearer to the limits. If it's as near, it's no nearer to the bands,
 // and if it's as near to those too, it moves no fewer units.
 pub spec fn is_as_good(positions: [Position], units: [Units], other: [Units]) -> Bool {
@@ -172,6 +173,15 @@ pub spec fn strays_only_for_limits(positions: [Position], units: [Units]) -> Boo
           or units[j] <= max(other.units, other.limits.reserve))
         and (units[i] <= max(strayed.units, strayed.band.high)
           or units[j] >= min(other.units, other.limits.capacity))
+    }
+  }
+}
+
+// Whether it's fairer than every other arrangement that's as good.
+pub spec fn is_fairest(positions: [Position], units: [Units]) -> Bool {
+  every other: List<Units> {
+    if is_arrangement(positions, other) and is_as_good(positions, other, units) {
+      is_fairer(positions, units, other)
     }
   }
 }

@@ -3,7 +3,7 @@
 
 pub module
 
-part comparisons, definitions, proofs/steering, proofs/ties
+part comparisons, definitions, proofs/steering, proofs/ties, proofs/workings
 
 import ./adjustments { drain_stage, fill_stage }
 import ./leveling
@@ -168,44 +168,25 @@ pub fn plan(holdings: [Holding], amount: Int, smallest_transfer: Units = 0) -> P
   claim if succeeds { result.judges_limits_truly(holdings) }
   claim if succeeds { result.reports_truly(holdings, new_total, rate) }
 
-  if holdings.find_where(holding => holding.limits().are_crossed()) is some(index) {
-    fail :reserve_above_capacity(index)
-  }
-
-  total_weight = Units.of(holdings.sum(holding => i128(holding.weight))) else fail :too_large
-  if total_weight == 0 { fail :no_weight }
+  // Refuse what can't be done, and find each holding's target and band.
+  check_holdings(holdings)
   total = total_after(holdings, amount)
-
   start = positions.locate(holdings, total, rates.common_rate(holdings, total))
 
-  // The positions can give and take just what the amount was checked against.
-  prove start.sum(position => position.emptiest())
-    == holdings.sum(holding => holding.units - holding.available())
-  prove start.sum(position => position.fullest())
-    == holdings.sum(holding => holding.units + holding.room())
-
+  // Direct the addition or the withdrawal.
   adjusted = if amount > 0 {
     adjustments.add(start, total)
   } else {
     adjustments.withdraw(start, total)
   }
 
+  // Find the full plan's transfers, and leave out the small ones.
   midway = positions.with_units(start, adjusted)
   balanced = rebalancing.rebalance(midway, total)
-  spec best = balanced
-  prove if (every i in 0..start.size { start[i].band.has(adjusted[i]) }) {
-    adjusted == balanced
-  } by {
-    prove midway.all(position => position.band.has(position.units))
-  }
-
-  prove transfers.units_moved(adjusted, balanced) <= adjusted.sum()
   full = Trips { transfers: transfers.between(adjusted, balanced), units: balanced }
+  spec full_units = full.units  // A proof can't name a value once it has moved.
   kept = trips.leave_out_small(midway, full, smallest_transfer)
-  spec made = kept
-  spec final = kept.units
-  proof trips.fewer_than_changed(midway, kept)
-  proof trips.rules_survive(midway, final, best)
+  spec kept_trips = kept  // This moves too, into the proposal.
 
   proposal = Plan {
     adjustments: changes(holdings, adjusted),
@@ -214,31 +195,42 @@ pub fn plan(holdings: [Holding], amount: Int, smallest_transfer: Units = 0) -> P
     units_left_out: kept.units_left_out,
   }
 
-  prove adjusted_holdings(holdings, proposal.adjustments) == trips.as_adjusted(midway)
-  proof small_are_needed(holdings, amount, smallest_transfer, proposal, midway, made)
-  proof limits_come_first(holdings, amount, proposal, midway, final, best)
-  proof full_plan_is_best(holdings, amount, rate, proposal, start, midway, adjusted, final)
-  prove if proposal.leaves_nothing_out() and is_unhindered(holdings, total, rate) {
-    proposal.is_within_bands()
-  } by {
-    bands_can_be_met(holdings, total, rate, start, midway)
-    prove midway.all(position => not position.is_locked)
-    same_bands(holdings, amount, proposal, midway, best)
+  // The rest is proof, and doesn't run.
+  spec workings = Workings {
+    holdings,
+    amount,
+    rate,
+    start,
+    midway,
+    full_units,
+    kept: kept_trips,
+    proposal,
   }
 
-  proof same_strays(holdings, amount, proposal, midway, final)
-  proof report_is_true(holdings, total, rate, proposal, start)
-  proof verdict_is_true(holdings, total, rate, proposal)
-  proof order_is_right(holdings, total, rate, proposal, start, adjusted)
-  proof order_is_harmless(holdings, total, rate, proposal, start)
-  proof weightless_are_spared(holdings, amount, rate, proposal, midway, final)
-  proof no_tolerance_takes_nothing(holdings, amount, rate, proposal, midway, final)
-  proof no_rival_costs_less(holdings, amount, rate, proposal, midway, adjusted, final)
-  prove if is_unhindered(holdings, total, rate) { proposal.stops_at_targets(holdings, rate) } by {
-    targets_are_not_passed(holdings, amount, rate, proposal)
-  }
-
+  proof trips.rules_survive(midway, kept_trips.units, full_units)
+  prove workings.line_up() and workings.have_true_targets()
+  proof workings.limits_come_first()
+  proof workings.order_is_right()
+  proof workings.order_is_harmless()
+  proof workings.targets_are_not_passed()
+  proof workings.transfers_are_sparing(smallest_transfer)
+  proof workings.bands_are_met()
+  proof workings.full_plan_is_best()
+  proof workings.no_rival_costs_less()
+  proof workings.report_is_true()
+  proof workings.weightless_are_spared()
+  proof workings.no_tolerance_takes_nothing()
   proposal
+}
+
+// Fails unless the holdings can be given targets.
+fn check_holdings(holdings: [Holding]) fails Problem {
+  if holdings.find_where(holding => holding.limits().are_crossed()) is some(index) {
+    fail :reserve_above_capacity(index)
+  }
+
+  total_weight = Units.of(holdings.sum(holding => i128(holding.weight))) else fail :too_large
+  if total_weight == 0 { fail :no_weight }
 }
 
 // Returns what the holdings will add up to, or fails if they can't take or supply the amount.

@@ -19,7 +19,7 @@ pub fn between(before: [Units], after: [Units]) -> List<Transfer> {
       and received(result, i) == max(after[i] - before[i], 0)
   }
 
-  claim result.sum(transfer => transfer.units) == units_moved(before, after)
+  claim result.sum(transfer => transfer.units) == units_moved(before, after) <= before.sum()
   claim if before == after { result.is_empty() }
   claim are_in_order(result)
 
