@@ -96,23 +96,18 @@ pub spec fn Plan.cost(self) -> (Int, Int, Int) {
   )
 }
 
-// The least that it would cost to go from the plan's adjustments to the other units.
+// The least that it would cost to end with the other units, after the plan's own adjustments.
 pub spec fn Plan.cost_of(self, holdings: [Holding], other: [Units]) -> (Int, Int, Int) {
-  if not (holdings.size == other.size == @outcomes.size == @adjustments.size) {
-    return (-1, -1, -1)
-  }
-
-  all = range_list(0, holdings.size)
-  (
-    all.sum(i => @outcomes[i].limits().breach(other[i])),
-    all.sum(i => @outcomes[i].band.overshoot(other[i])),
-    all.sum(i => max(holdings[i].units + @adjustments[i] - other[i], 0)),
-  )
+  all = range_list(0, min(holdings.size, @adjustments.size))
+  @cost_between(all.map(i => holdings[i].units + @adjustments[i]), other)
 }
 
 // The least that it would cost to go from one set of units to another.
-pub spec fn Plan.cost_between(self, before: [Units], after: [Units]) -> (Int, Int, Int) {
+pub spec fn Plan.cost_between(self, before: [Int], after: [Units]) -> (Int, Int, Int) {
+  // A definition needs a value even for lists of the wrong size. This is less than any real cost,
+  // so a claim that the plan costs no more would be false there, and can't hold by accident.
   if not (before.size == after.size == @outcomes.size) { return (-1, -1, -1) }
+
   all = range_list(0, before.size)
   (
     all.sum(i => @outcomes[i].limits().breach(after[i])),
