@@ -1,4 +1,4 @@
-// What the tests of plans share.
+// What the tests share.
 import steering { Holding, Plan, Units }
 
 // The tolerance is in units. Tests label every argument after the first.
