@@ -44,8 +44,10 @@ pub proof fn raising_adds_no_trip(holdings: [Holding], amount: Int, lower: Units
     after.transfers.size <= before.transfers.size
       and every transfer in after.transfers { before.transfers.has(transfer) }
   } by {
-    // Both are taken from the one full plan.
+    // The plan with the lower size is taken from the full plan.
     only_small_transfers_go(holdings, amount, lower)
+
+    // The one with the higher size is taken from the same full plan.
     only_small_transfers_go(holdings, amount, higher)
     higher_keeps_fewer(holdings, plan(holdings, amount), lower, higher, before, after)
   }

@@ -32,8 +32,6 @@ pub fn leave_out_small(positions: [Position], take full: Trips, smallest: Units)
   claim result.need_each_small(positions, smallest)
   claim are_kept_by_turns(as_adjusted(positions), full.transfers, smallest, result.transfers)
 
-  proof none_is_small(as_adjusted(positions), full.transfers, smallest)
-
   // Every transfer moves at least one unit.
   if smallest <= 1 { return full }
 

@@ -134,8 +134,6 @@ proof fn Workings.bands_are_met(self) {
     @proposal.is_within_bands()
   } by {
     surround_first(@holdings, @midway, @rate, @holdings.size)
-    prove rebalancing.bands_can_hold(@midway, @total())
-    prove @midway.all(position => not position.is_locked)
   }
 }
 
@@ -247,8 +245,4 @@ proof fn Workings.report_is_true(self) {
   require @line_up(), @have_true_targets()
   claim @proposal.reports_truly(@holdings, @total(), @rate)
   claim @proposal.judges_bands_truly(@holdings, @total(), @rate)
-
-  prove every i, outcome in @proposal.outcomes {
-    outcome.is_within_band() == is_tolerated(@holdings[i], @total(), @rate, outcome.units)
-  }
 }

@@ -71,14 +71,6 @@ proof fn still_marked(
   claim after.are_marked_from(full, positions, smallest)
 
   one_can_be_struck_out(positions, before, at)
-  still_leads_from(positions, before, at, after)
-}
-
-proof fn still_leads_from(positions: [Position], before: Trips, at: Int, after: Trips) {
-  require before.lead_from(positions),
-    after.have_one_struck_out(before, at),
-    before.transfers[at].units > 0
-  claim after.lead_from(positions) and after.units_in_all() == before.units_in_all()
 }
 
 proof fn struck_out_can_go(
@@ -96,10 +88,6 @@ proof fn struck_out_can_go(
   claim kept.lack_only_small(full, smallest) and kept.count_what_is_left_out(full)
 
   prove kept.units_in_all() == marked.units_in_all()
-  prove every i in 0..positions.size { sent(kept.transfers, i) == sent(marked.transfers, i) }
-  prove every i in 0..positions.size {
-    received(kept.transfers, i) == received(marked.transfers, i)
-  }
 
   rest_are_in_order(marked.transfers)
 }

@@ -111,15 +111,9 @@ proof fn units_are_current(
   transfer = full[at]
   so_far = full.filter(it => trips.transfers.has(it) or not goes_before(holdings, it, transfer))
   struck_out_are_gone(full, smallest, trips.transfers)
-  same_rest(
-    full,
-    trips.transfers,
-    it => trips.transfers.has(it) or not goes_before(holdings, it, transfer),
-  )
   prove received(so_far, transfer.to) == received(trips.transfers, transfer.to)
   prove sent(so_far, transfer.from) == sent(trips.transfers, transfer.from)
   one_can_be_struck_out(positions, trips, at)
-  unfold is_needed_in_turn(holdings, full, trips.transfers, transfer)
 }
 
 proof fn same_rest(full: [Transfer], marked: [Transfer], stays: fn(Transfer) -> Bool) {
@@ -165,7 +159,6 @@ proof fn turn_is_taken(
   }
 
   units_are_current(positions, full, smallest, before, at)
-  struck_out_are_gone(full, smallest, before.transfers)
   prove every earlier in full {
     if goes_before(holdings, earlier, full[at]) {
       is_needed_in_turn(holdings, full, before.transfers, earlier)
@@ -201,27 +194,12 @@ proof fn one_more_is_settled(
   claim are_settled_up_to(turn + 1, turns, positions, full, after)
 
   at = turns[turn]
-  prove only_earlier_are_struck_out(holdings, full, before.transfers, at)
   turn_is_taken(positions, full, smallest, before, at, after.transfers)
-  prove every i in turn + 1..turns.size { after.transfers[turns[i]].units > 0 }
-  prove every i in 0..turn + 1 { has_had_turn(holdings, full, after.transfers, turns[i]) }
   prove every i in 0..turn + 1 {
     after.transfers[turns[i]].units == 0 or is_needed(positions, after.units, full[turns[i]])
   } by {
-    ends_differ(positions, before, turns[i], at)
-  }
-}
-
-proof fn ends_differ(positions: [Position], trips: Trips, at: Int, other: Int) {
-  require trips.lead_from(positions),
-    0 <= at < trips.transfers.size,
-    0 <= other < trips.transfers.size
-  claim if trips.transfers[at].units > 0 and trips.transfers[other].units > 0 {
-    trips.transfers[at].from != trips.transfers[other].to
-      and trips.transfers[at].to != trips.transfers[other].from
-  } by {
-    one_can_be_struck_out(positions, trips, at)
-    one_can_be_struck_out(positions, trips, other)
+    one_can_be_struck_out(positions, before, at)
+    if before.transfers[turns[i]].units > 0 { one_can_be_struck_out(positions, before, turns[i]) }
   }
 }
 
@@ -249,11 +227,6 @@ proof fn turns_survive(
   }
 
   same_rest(full, marked, it => it.units >= smallest or is_needed_in_turn(holdings, full, kept, it))
-}
-
-proof fn none_is_small(holdings: [AdjustedHolding], full: [Transfer], smallest: Int) {
-  require every transfer in full { transfer.units > 0 }
-  claim if smallest <= 1 { are_kept_by_turns(holdings, full, smallest, full) }
 }
 
 pub spec fn sent_to_weightless(holdings: [AdjustedHolding], transfers: [Transfer]) -> Int {
