@@ -91,8 +91,9 @@ Problem is Shown {
 // Plans how to add the amount to the holdings, or to withdraw it if it's negative. Transfers of
 // fewer units than `smallest_transfer` are left out, unless a limit needs them.
 //
-// The claims follow "What's proved" in README.md, and definitions.stet says what each one means.
-// The steps come after them.
+// The claims come first, under the headings of "What's proved" in README.md, and then the five
+// steps. definitions.stet says what the claims mean, and comparisons.stet has those about two
+// calls.
 pub fn plan(holdings: [Holding], amount: Int, smallest_transfer: Units = 0) -> Plan fails Problem {
   spec new_total = holdings.sum(holding => holding.units) + amount
   spec rate = rate_for(holdings, new_total)
@@ -110,14 +111,10 @@ pub fn plan(holdings: [Holding], amount: Int, smallest_transfer: Units = 0) -> P
   claim if succeeds { result.is_nearest_to_limits(holdings, amount) }
 
   // Units and locks
-  claim if succeeds {
-    result.adjustments.size == holdings.size == result.outcomes.size
-  }
-
-  claim if succeeds {
-    result.adjustments.sum() == amount and result.adjusts_one_way(amount)
-  }
-
+  claim if succeeds { result.adjustments.size == holdings.size }
+  claim if succeeds { result.outcomes.size == holdings.size }
+  claim if succeeds { result.adjustments.sum() == amount }
+  claim if succeeds { result.adjusts_one_way(amount) }
   claim if succeeds { result.outcomes.sum(outcome => outcome.units) == new_total }
   claim if succeeds {
     every transfer in result.transfers {
@@ -126,9 +123,8 @@ pub fn plan(holdings: [Holding], amount: Int, smallest_transfer: Units = 0) -> P
   }
 
   claim if succeeds { result.leads_to_outcomes(holdings) }
-  claim if succeeds {
-    result.overdraws_none(holdings) and result.respects_locks(holdings)
-  }
+  claim if succeeds { result.overdraws_none(holdings) }
+  claim if succeeds { result.respects_locks(holdings) }
 
   // Who is served first
   claim if succeeds { result.serves_furthest_first(holdings, rate) }
@@ -168,26 +164,29 @@ pub fn plan(holdings: [Holding], amount: Int, smallest_transfer: Units = 0) -> P
   claim if succeeds { result.judges_limits_truly(holdings) }
   claim if succeeds { result.reports_truly(holdings, new_total, rate) }
 
-  // Refuse what can't be done, and find each holding's target and band.
+  // Step 1: refuse what can't be done.
   check_holdings(holdings)
   total = total_after(holdings, amount)
+
+  // Step 2: find each holding's target and band.
   start = positions.locate(holdings, total, rates.common_rate(holdings, total))
 
-  // Direct the addition or the withdrawal.
+  // Step 3: direct the addition or the withdrawal.
   adjusted = if amount > 0 {
     adjustments.add(start, total)
   } else {
     adjustments.withdraw(start, total)
   }
 
-  // Find the full plan's transfers, and leave out the small ones.
+  // Step 4: find the full plan's transfers.
   midway = positions.with_units(start, adjusted)
   balanced = rebalancing.rebalance(midway, total)
   full = Trips { transfers: transfers.between(adjusted, balanced), units: balanced }
   spec full_units = full.units  // A proof can't name a value once it has moved.
+
+  // Step 5: leave out the small ones, and report on what remains.
   kept = trips.leave_out_small(midway, full, smallest_transfer)
   spec kept_trips = kept  // This moves too, into the proposal.
-
   proposal = Plan {
     adjustments: changes(holdings, adjusted),
     transfers: kept.transfers,

@@ -36,7 +36,7 @@ pub fn leave_out_small(positions: [Position], take full: Trips, smallest: Units)
   if smallest <= 1 { return full }
 
   var kept = strike_out_needless(positions, full, smallest)
-  spec marked = kept
+  spec marked = kept  // These still have the ones that are struck out.
   kept.transfers.retain(transfer => transfer.units > 0)
   proof struck_out_can_go(positions, full, smallest, marked, kept)
   proof turns_survive(as_adjusted(positions), full.transfers, smallest, marked.transfers)

@@ -113,9 +113,11 @@ proof fn Workings.transfers_are_sparing(self, smallest: Int) {
   require rebalancing.strays_only_for_limits(@midway, @kept.units)
   require @kept.need_each_small(@midway, smallest)
   claim @proposal.strays_only_for_limits(@holdings)
-  claim adjusted_holdings(@holdings, @proposal.adjustments) == trips.as_adjusted(@midway)
   claim @proposal.has_fewer_transfers_than_changes(@holdings)
   claim @proposal.needs_each_under(@holdings, smallest)
+
+  // Without this, `comes_from_full_plan` takes a minute to prove.
+  claim adjusted_holdings(@holdings, @proposal.adjustments) == trips.as_adjusted(@midway)
 
   trips.fewer_than_changed(@midway, @kept)
 }

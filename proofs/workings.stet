@@ -1,8 +1,8 @@
 // The one situation that the lemmas about `plan` start from.
 //
 // The steps make claims about positions and units, and `plan` makes them about holdings and
-// outcomes. The lemmas carry the former over to the latter. Each requires `line_up`, and only those
-// of the other facts that it needs, since more would slow its proof.
+// outcomes. The lemmas carry the former over to the latter. Each requires only those of these
+// facts that it needs, since more would slow its proof.
 
 part of steering
 
@@ -16,6 +16,7 @@ spec data Workings {
   midway: List<Position>,
   // Their units after the full plan's transfers.
   full_units: List<Units>,
+  // The transfers that stay, and where they lead.
   kept: Trips,
   proposal: Plan,
 }
