@@ -18,7 +18,5 @@ The *full plan* is the one that I'd get with no smallest transfer.
 
 ## Other rules
 - A band never reaches below 0 or above the total, unless the holding's reserve is above the total. Both ends of its band are then the reserve, whatever its tolerance.
-- Underweight and overweight are measured in units, as drift is. So a holding with 880 of its 900 is filled before one with none of its 10.
-- They're measured from the target even while limits are being met. Of two holdings under their reserves, the one that's further under its target is filled first, though the other may be further under its reserve.
-- The most underweight holding is filled before one that's nearer its target but has a narrower band, even where that costs a transfer. With targets of 100, adding 10 to holdings of 70 (±50), 80 (±10) and 140 (±50) fills the first, and then moves 10 from the third to the second.
+- Underweight and overweight are measured from the target even while limits are being met. Of two holdings under their reserves, the one that's further under its target is filled first, though the other may be further under its reserve.
 - Transfers don't spread a shortage that a lock causes, except to meet a reserve. With targets of 100 (±10) and 200 locked, holdings of 90 and 10 stay as they are.

@@ -92,8 +92,7 @@ Problem is Shown {
 // fewer units than `smallest_transfer` are left out, unless a limit needs them.
 //
 // The claims come first, under the headings of "What's proved" in README.md, and then the five
-// steps. definitions.stet says what the claims mean, and comparisons.stet has those about two
-// calls.
+// steps. definitions.stet says what the claims mean. Those about two calls are in comparisons.stet.
 pub fn plan(holdings: [Holding], amount: Int, smallest_transfer: Units = 0) -> Plan fails Problem {
   spec new_total = holdings.sum(holding => holding.units) + amount
   spec rate = rate_for(holdings, new_total)
