@@ -65,9 +65,13 @@ fn strike_out_needless(positions: [Position], full: Trips, smallest: Units) -> T
     invariant are_settled_up_to(turn, turns, positions, full.transfers, kept)
 
     spec before = kept
-    if not is_needed(positions, kept.units, full.transfers[at]) {
+    transfer = full.transfers[at]
+    if not is_needed(positions, kept.units, transfer) {
       proof one_can_be_struck_out(positions, kept, at)
-      kept.strike_out(at)
+      kept.transfers[at].units = 0
+      kept.units[transfer.from] += transfer.units
+      kept.units[transfer.to] -= transfer.units
+      kept.units_left_out += transfer.units
       proof still_marked(positions, full, smallest, before, at, kept)
     }
 
@@ -81,14 +85,6 @@ fn strike_out_needless(positions: [Position], full: Trips, smallest: Units) -> T
 fn is_needed(positions: [Position], units: [Units], transfer: Transfer) -> Bool {
   transfer.units > units[transfer.to] - positions[transfer.to].limits.reserve
     or transfer.units > positions[transfer.from].limits.capacity - units[transfer.from]
-}
-
-fn Trips.strike_out(edit self, at: Size) {
-  Transfer { from, to, units } = @transfers[at]
-  @transfers[at].units = 0
-  @units[from] += units
-  @units[to] -= units
-  @units_left_out += units
 }
 
 // The place of the transfer at index `at` in the order. Turns are compared a field at a time.
