@@ -139,9 +139,12 @@ pub fn plan(holdings: [Holding], amount: Int, smallest_transfer: Units = 0) -> P
   claim if succeeds { transfers.are_in_order(result.transfers) }
 
   // When no transfer is left out
+  claim if succeeds and result.leaves_nothing_out() and is_unhindered(holdings, new_total, rate) {
+    result.is_within_bands()
+  }
+
   claim if succeeds and result.leaves_nothing_out() {
-    (if is_unhindered(holdings, new_total, rate) { result.is_within_bands() })
-      and result.has_best_transfers(holdings, amount)
+    result.has_best_transfers(holdings, amount)
       and result.settles_ties_best(holdings, amount, rate)
       and result.gains_nothing_by_refilling(holdings, amount)
       and result.has_fairest_transfers(holdings, amount, rate)
