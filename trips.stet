@@ -67,6 +67,7 @@ fn strike_out_needless(positions: [Position], full: Trips, smallest: Units) -> T
     spec before = kept
     transfer = full.transfers[at]
     if not is_needed(positions, kept.units, transfer) {
+      // Its units are part of what its giver sends and its taker receives, so nothing overflows.
       proof one_can_be_struck_out(positions, kept, at)
       kept.transfers[at].units = 0
       kept.units[transfer.from] += transfer.units
